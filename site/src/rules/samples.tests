@@ -1,0 +1,23 @@
+// Pools for the tests of the rules.
+import ./pool { Pool }
+import ./shells { Shell, Species }
+
+pub fn shell(size: Size, species: Species = :whelk) -> Shell {
+  Shell { species, tint: :amber, size }
+}
+
+// The crabs measure 90, 80 and so on down to 10, and each is in a whelk that fits it exactly.
+pub fn settled_pool() -> Pool {
+  pool_in_whelks([90, 80, 70, 60, 50, 40, 30, 20, 10], [90, 80, 70, 60, 50, 40, 30, 20, 10])
+}
+
+// Each crab has outgrown its whelk, which would fit the next crab down exactly.
+pub fn outgrown_pool() -> Pool {
+  pool_in_whelks([90, 80, 70, 60, 50, 40, 30, 20, 10], [80, 70, 60, 50, 40, 30, 20, 10, 5])
+}
+
+pub fn pool_in_whelks(sizes: [Size; 9], shell_sizes: [Size; 9]) -> Pool {
+  var homes = [shell(0); 9]
+  for i, size in shell_sizes { homes[i] = shell(size) }
+  Pool(sizes, homes)
+}
