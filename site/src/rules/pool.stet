@@ -85,7 +85,7 @@ fn Pool.first_taker(self, vacancy: ShellId) -> Crab? {
 
 // Offers an empty shell to the crabs. Returns none if nobody wants it.
 pub fn Pool.offer(edit self, vacancy: ShellId, visit: Size) -> Move? {
-  require vacancy < @shells.size and not @homes.has(vacancy)
+  proved require vacancy < @shells.size and not @homes.has(vacancy)
   claim @shells == old @shells and @sizes == old @sizes
   claim (result is none) == every crab: Crab { not (old self).wants(crab, vacancy) }
   claim if result is none { identical(self, old self) }
