@@ -7,7 +7,7 @@ import ./pool { Move, Pool, ShellId, Stay }
 pub data Exchange { before: Pool, after: Pool, find: ShellId, moves: List<Move>, leftover: ShellId }
 
 pub fn run(pool: Pool, find: ShellId, visit: Size) -> Exchange {
-  proved require find < pool.shells.size and not pool.homes.has(find)
+  proved require pool.is_vacant(find)
   claim terminates
   claim result.before == pool and result.find == find
   claim result.after.shells == pool.shells and result.after.sizes == pool.sizes

@@ -36,6 +36,10 @@ pub fn Pool.new(sizes: [Size; 9], shells: [Shell; 9]) -> Pool {
 pub fn Pool.size_of(self, crab: Crab) -> Size { @sizes[Int(crab)] }
 pub fn Pool.home_of(self, crab: Crab) -> ShellId { @homes[Int(crab)] }
 
+pub fn Pool.is_vacant(self, shell: ShellId) -> Bool {
+  shell < @shells.size and not @homes.has(shell)
+}
+
 pub fn Pool.resident(self, shell: ShellId) -> Crab? {
   Crab.all.first_where(crab => @home_of(crab) == shell)
 }
@@ -85,7 +89,7 @@ fn Pool.first_taker(self, vacancy: ShellId) -> Crab? {
 
 // Offers an empty shell to the crabs. Returns none if nobody wants it.
 pub fn Pool.offer(edit self, vacancy: ShellId, visit: Size) -> Move? {
-  proved require vacancy < @shells.size and not @homes.has(vacancy)
+  proved require @is_vacant(vacancy)
   claim @shells == old @shells and @sizes == old @sizes
   claim (result is none) == every crab: Crab { not (old self).wants(crab, vacancy) }
   claim if result is none { identical(self, old self) }

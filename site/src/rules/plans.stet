@@ -1,0 +1,68 @@
+// A visit's choices, what they'd earn, and the best that could be done.
+import ./crabs { Crab }
+import ./exchange { Exchange }
+import ./pool { Pool, ShellId }
+
+pub const snacks_per_visit = 3
+
+// A crab is listed once for each snack that it gets.
+pub data Plan { snacks: List<Crab>, find: ShellId }
+
+pub data Score { moved: Size, comfy: Size }
+
+// There's a pearl for each crab that moves house, and one for each that ends up with room.
+pub fn Score.pearls(self) -> Int { @moved + @comfy }
+
+pub fn score_of(outcome: Exchange) -> Score {
+  Score {
+    moved: Crab.all.count(crab => outcome.has_moved(crab)),
+    comfy: Crab.all.count(crab => outcome.after.opinion_of_home(crab).fit.is_comfy),
+  }
+}
+
+// Each snack adds a millimeter.
+pub fn after_snacks(pool: Pool, snacks: [Crab]) -> Pool {
+  claim result.homes == pool.homes and result.shells == pool.shells and result.stays == pool.stays
+
+  var fed = pool
+  for crab in snacks { fed.grow(crab, 1) }
+  fed
+}
+
+pub fn Plan.outcome(self, pool: Pool, visit: Size) -> Exchange {
+  proved require pool.is_vacant(@find)
+
+  exchange.run(after_snacks(pool, @snacks), @find, visit)
+}
+
+// Every way to hand out the snacks, with the ways that use fewer first.
+fn menus() -> List<List<Crab>> {
+  var all: List<List<Crab>> = [[]]
+  for size in 0..snacks_per_visit {
+    for menu in all.filter(menu => menu.size == size) {
+      // The order of the snacks makes no difference, so only one order is listed.
+      first = Int(menu.last() else Crab.duchess)
+      for crab in Crab.all[first..] { all.push(menu + [crab]) }
+    }
+  }
+
+  all
+}
+
+pub data Best { plan: Plan, pearls: Int }
+
+// Tries every plan. Of those that earn the most, this returns one that needs the fewest snacks.
+pub fn best(pool: Pool, finds: [ShellId]) -> Best? {
+  proved require every find in finds { pool.is_vacant(find) }
+
+  var leader: Best? = none
+  for snacks in menus() {
+    for find in finds {
+      plan = Plan { snacks, find }
+      pearls = score_of(plan.outcome(pool, 0)).pearls()
+      if pearls > (leader?.pearls else -1) { leader = Best { plan, pearls } }
+    }
+  }
+
+  leader
+}

@@ -1,0 +1,26 @@
+import ./samples { outgrown_pool, pool_in_whelks, settled_pool, shell }
+
+test "there are 1 + 9 + 45 + 165 different ways to hand out up to three snacks" {
+  expect menus().size == 220
+  expect Set.of(menus().map(menu => menu.sorted_by(crab => Int(crab)))).size == 220
+}
+
+test "a chain through the whole family earns 18 pearls" {
+  var pool = outgrown_pool()
+  find = pool.add_shell(shell(90))
+  expect score_of(Plan { snacks: [], find }.outcome(pool, 1)).pearls() == 18
+}
+
+test "a snack can leave a crab cramped, which costs its pearl" {
+  var pool = settled_pool()
+  find = pool.add_shell(shell(71, species: :miter))
+  expect score_of(Plan { snacks: [:pip], find }.outcome(pool, 1)) == Score { moved: 1, comfy: 8 }
+}
+
+test "the best plan feeds a crab just enough to mend the chain" {
+  // Marge's old shell is 8 mm too large for Otis, and 6 mm is the most that a crab can carry.
+  var pool =
+    pool_in_whelks([90, 80, 70, 60, 50, 40, 30, 20, 10], [80, 73, 68, 50, 40, 30, 20, 10, 5])
+  finds = [pool.add_shell(shell(50)), pool.add_shell(shell(90))]
+  expect best(pool, finds) == Best { plan: Plan { snacks: [:otis, :otis], find: 10 }, pearls: 18 }
+}
