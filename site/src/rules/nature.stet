@@ -1,0 +1,76 @@
+// What the player can't choose: the family as it's first met, what washes up, and who grows.
+import random { Rng }
+import ./crabs { Crab }
+import ./pool { Pool, ShellId }
+import ./shells { Shell, Species, Tint }
+
+pub fn first_pool() -> Pool {
+  Pool(
+    [38, 35, 32, 29, 26, 23, 20, 17, 14],
+    [
+      Shell { species: :turban, tint: :jade, size: 36 },
+      Shell { species: :miter, tint: :coral, size: 34 },
+      Shell { species: :moon, tint: :sky, size: 31 },
+      Shell { species: :wentletrap, tint: :lemon, size: 29 },
+      Shell { species: :star, tint: :violet, size: 26 },
+      Shell { species: :crown, tint: :amber, size: 23 },
+      Shell { species: :whelk, tint: :indigo, size: 19 },
+      Shell { species: :conch, tint: :rose, size: 16 },
+      Shell { species: :bubble, tint: :amber, size: 11 },
+    ],
+  )
+}
+
+// A new shell that the crab could live in. No two shells in a pool have the same name, and a summer
+// uses fewer than half of the names that there are.
+fn new_shell(pool: Pool, crab: Crab, edit rng: Rng) -> Shell {
+  size = pool.size_of(crab) + rng.between(0, 3)
+  var unused = List<Shell>()
+  for species in Species.all {
+    for tint in Tint.all {
+      if pool.shells.any(shell => shell.species == species and shell.tint == tint) { continue }
+      unused.push(Shell { species, tint, size })
+    }
+  }
+
+  rng.choice(unused) else panic("every shell's name is taken")
+}
+
+// Adds three shells to the pool. One is sized for the largest crab, one for the second or third,
+// and one for any of the first five.
+pub fn wash_up(edit pool: Pool, edit rng: Rng) -> List<ShellId> {
+  claim pool.homes == old pool.homes and pool.stays == old pool.stays
+  claim result.size >= 3 and every find in result { pool.is_vacant(find) }
+
+  line = pool.line_up()
+  old_friend = returning_shell(pool)
+  var finds = List<ShellId>()
+  for place in [0, rng.between(1, 2), rng.between(0, 4)] {
+    finds.push(pool.add_shell(new_shell(pool, line[place], edit rng)))
+  }
+
+  if old_friend is some(shell) { finds.push(shell) }
+  finds
+}
+
+// The tide brings back the family's most lived-in castoff, if it's one that somebody wants.
+fn returning_shell(pool: Pool) -> ShellId? {
+  claim if result is some(shell) { pool.is_vacant(shell) }
+
+  castoffs = pool.stays.map(stay => stay.shell).filter(shell => pool.is_vacant(shell))
+  wanted = castoffs.filter(shell => Crab.all.any(crab => pool.wants(crab, shell)))
+  wanted.max_by(shell => pool.tenants(shell).size)
+}
+
+// Between two visits, each crab grows by 2 or 3 mm. Returns how much each of them grew.
+pub fn grow_family(edit pool: Pool, edit rng: Rng) -> [Size; 9] {
+  claim pool.homes == old pool.homes and pool.stays == old pool.stays
+
+  var spurts: [Size; 9] = [0; 9]
+  for crab in Crab.all {
+    spurts[Int(crab)] = rng.between(2, 3)
+    pool.grow(crab, spurts[Int(crab)])
+  }
+
+  spurts
+}

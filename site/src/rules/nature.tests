@@ -1,0 +1,16 @@
+import ./samples { outgrown_pool, settled_pool, shell }
+
+test "one of the three finds always suits the largest crab's size" (seed: Int) {
+  var pool = first_pool(), rng = random.new(seed)
+  pool.grow(:pip, 40)
+  finds = wash_up(edit pool, edit rng)
+  expect finds == [9, 10, 11] and pool.opinion(:pip, 9).fit == :snug
+}
+
+test "a castoff washes back up only if somebody wants it" {
+  var cramped = outgrown_pool(), content = settled_pool(), rng = random.new(1)
+  _ = cramped.offer(cramped.add_shell(shell(90, species: :murex)), 1)
+  _ = content.offer(content.add_shell(shell(90, species: :murex)), 1)
+  expect wash_up(edit cramped, edit rng) == [10, 11, 12, 0]
+  expect wash_up(edit content, edit rng) == [10, 11, 12]
+}

@@ -1,0 +1,107 @@
+// A whole game. Each visit is planned, then settled by bringing one find home, and then the tide
+// leads to the next. A step that's asked for at the wrong time does nothing.
+import random
+import ./crabs { Crab }
+import ./exchange { Exchange }
+import ./nature
+import ./plans { Best, Plan, Score, snacks_per_visit }
+import ./pool { Pool, ShellId }
+
+pub const visits_per_summer = 12
+
+pub type Visit = Int where 1 <= it <= visits_per_summer
+
+// How a visit went, and the most pearls that it could have earned.
+pub data Entry { find: ShellId, score: Score, best: Int }
+
+pub type Summer {
+  seed: Int,
+  pub readonly visit: Visit = 1,
+  // This is the pool as the player found it today. The snacks and the moves are worked out from it.
+  pub readonly morning: Pool,
+  pub readonly spurts: [Size; 9] = [0; 9],
+  pub readonly finds: List<ShellId>,
+  pub readonly snacks: List<Crab> = [],
+  pub readonly choice: ShellId? = none,
+  pub readonly log: List<Entry> = [],
+}
+  claim @finds.size >= 3 and every find in @finds { @morning.is_vacant(find) }
+  claim if @choice is some(find) { @finds.has(find) }
+  claim @snacks.size <= snacks_per_visit
+  // One find came home on each earlier visit, and at most one has today.
+  claim @log.size == @visit - 1 or (@log.size == @visit and @choice is not none)
+
+pub fn Summer.new(seed: Int) -> Summer {
+  var morning = nature.first_pool(), rng = random.stream(seed, 1)
+  finds = nature.wash_up(edit morning, edit rng)
+  Summer { seed, morning, finds }
+}
+
+pub fn Summer.is_settled(self) -> Bool { @log.size == @visit }
+pub fn Summer.is_over(self) -> Bool { @log.size == visits_per_summer }
+pub fn Summer.snacks_left(self) -> Int { snacks_per_visit - @snacks.size }
+
+// The exchange that the chosen find would start, or did start once the visit is settled.
+pub fn Summer.outcome(self) -> Exchange? {
+  Plan { snacks: @snacks, find: try @choice }.outcome(@morning, @visit)
+}
+
+pub fn Summer.fed_pool(self) -> Pool { plans.after_snacks(@morning, @snacks) }
+
+pub fn Summer.pool(self) -> Pool {
+  if @is_settled() and @outcome() is some(outcome) { outcome.after } else { @fed_pool() }
+}
+
+pub fn Summer.best(self) -> Best {
+  plans.best(@morning, @finds) else panic("there's always a find on the beach")
+}
+
+pub fn Summer.feed(edit self, crab: Crab) {
+  claim identical(self, Summer { ..old self, snacks: @snacks })
+  claim if @is_settled() { identical(self, old self) }
+
+  if not @is_settled() and @snacks_left() > 0 { @snacks.push(crab) }
+}
+
+pub fn Summer.take_back_snack(edit self, crab: Crab) {
+  claim identical(self, Summer { ..old self, snacks: @snacks })
+  claim if @is_settled() { identical(self, old self) }
+
+  if not @is_settled() and @snacks.find(crab) is some(at) { _ = @snacks.remove(at) }
+}
+
+pub fn Summer.choose(edit self, find: ShellId) {
+  claim identical(self, Summer { ..old self, choice: @choice })
+  claim if @is_settled() { identical(self, old self) }
+
+  if not @is_settled() and @finds.has(find) { @choice = find }
+}
+
+// Returns false if no find is chosen, or today's is already home.
+pub fn Summer.bring_home(edit self) -> Bool {
+  claim result == (not (old self).is_settled() and old @choice is not none)
+  claim if result { @is_settled() } else { identical(self, old self) }
+
+  if @is_settled() { return false }
+  outcome = @outcome() else return false
+  @log.push(Entry { find: outcome.find, score: plans.score_of(outcome), best: @best().pearls })
+  true
+}
+
+// Returns false if today's visit isn't settled, or was the last.
+pub fn Summer.turn_tide(edit self) -> Bool {
+  claim result == ((old self).is_settled() and old @visit < 12)
+  claim if result { @visit == old @visit + 1 } else { identical(self, old self) }
+
+  // The tide moves nobody, and leaves every list of tenants as it was.
+  claim if result and (old self).pool() returns evening {
+    @morning.homes == evening.homes and @morning.stays == evening.stays
+  }
+
+  if not @is_settled() or @is_over() { return false }
+  var morning = @pool(), rng = random.stream(@seed, @visit + 1)
+  spurts = nature.grow_family(edit morning, edit rng)
+  finds = nature.wash_up(edit morning, edit rng)
+  self = Summer { seed: @seed, visit: @visit + 1, morning, spurts, finds, log: @log }
+  true
+}

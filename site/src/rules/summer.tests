@@ -1,0 +1,45 @@
+test "a fourth snack is refused, and one that's taken back can be given again" {
+  var summer = Summer(1)
+  for crab in [Crab.pip, :otis, :pip, :wren] { summer.feed(crab) }
+  expect summer.pool().sizes == [38, 35, 32, 30, 26, 23, 20, 17, 16]
+  summer.take_back_snack(:pip)
+  summer.take_back_snack(:duchess)
+  summer.feed(:wren)
+  expect summer.pool().sizes == [38, 35, 32, 30, 26, 23, 20, 18, 15]
+}
+
+test "only a shell on the beach can come home, and only once in a visit" {
+  var summer = Summer(1)
+  summer.choose(0)
+  expect not summer.bring_home() and not summer.turn_tide()
+  summer.choose(9)
+  expect summer.pool().resident(9) is none
+  expect summer.bring_home() and summer.pool().resident(9) == :duchess
+  summer.choose(10)
+  expect not summer.bring_home() and summer.log.map(entry => entry.find) == [9]
+}
+
+data Turn { snacks: [Crab; 3], pick: u8 }
+
+test "any summer lasts twelve visits, and none of them beats its best" (
+  seed: Int,
+  turns: [Turn; 12],
+) {
+  var summer = Summer(seed)
+  for turn in turns {
+    expect not summer.is_over()
+    for crab in turn.snacks { summer.feed(crab) }
+    summer.choose(summer.finds[turn.pick % summer.finds.size])
+    expect summer.bring_home()
+    evening = summer.pool()
+    if not summer.turn_tide() { continue }
+    for i, spurt in summer.spurts {
+      expect 2 <= spurt <= 3 and summer.morning.sizes[i] == evening.sizes[i] + spurt
+    }
+  }
+
+  pool = summer.pool()
+  expect summer.is_over() and summer.log.all(entry => entry.score.pearls() <= entry.best)
+  expect Set.of(pool.shells.map(shell => shell.title())).size == 9 + 3 * 12
+  for crab in Crab.all { expect pool.tenants(pool.home_of(crab)).last()?.crab == crab }
+}
