@@ -18,6 +18,24 @@
   --sunlight: #ffefc2;
 }
 
-body { background: var(--paper); }
-main { color: var(--ink); }
+html, body { background: var(--paper); }
 h1, h2, h3, p { margin: 0; }
+h2 { font-size: 1.3rem; }
+button.primary { min-height: 2.75rem; padding-inline: 1.25rem; font-size: 1rem; }
+
+.panel { padding: 0.8rem 1rem; border: 1px solid var(--rule); border-radius: 1rem; background: var(--panel); }
+.panel > header { display: flex; flex-wrap: wrap; align-items: baseline; gap: 0.1rem 0.75rem; }
+.panel > header p { color: var(--faded); }
+.portrait { flex: none; width: var(--portrait, 2.5rem); height: var(--portrait, 2.5rem); overflow: visible; }
+
+.tag { padding: 0.1rem 0.6rem; border-radius: 1rem; background: var(--shallows); color: var(--sea); font-size: 0.85rem; font-weight: 600; white-space: nowrap; }
+.tag.gold { background: var(--sunlight); color: var(--gold); }
+
+.pearl {
+  display: inline-block;
+  width: 1.1em;
+  height: 1.1em;
+  border-radius: 50%;
+  background: radial-gradient(circle at 35% 30%, #fff 10%, #f1dfe9 45%, #a79fc6);
+  box-shadow: 0 1px 2px #0005;
+}

@@ -1,12 +1,28 @@
 import ./art/shell_art
-import ./rules/nature
+import ./game
+import ./panels/beach { Beach }
+import ./panels/masthead { Masthead }
+import ./panels/result { Result }
 import ./stage/poses
 import ./stage/scene { Scene }
 
 view Page() {
   <main class="light">
     <shell_art.SharedShapes/>
-    <h1>"Hand-Me-Down Shells"</h1>
-    <Scene tableau={poses.at_rest(nature.first_pool())}/>
+    <Masthead/>
+    <div class="board">
+      <div class="shore">
+        <Scene tableau={poses.at_rest(game.family)}/>
+        <Today/>
+      </div>
+    </div>
   </main>
+}
+
+view Today() {
+  if not game.season.is_settled() {
+    <Beach/>
+  } else if game.outcome is some(outcome) and game.log.last() is some(entry) {
+    <Result outcome={outcome} entry={entry}/>
+  }
 }

@@ -1,4 +1,5 @@
 import test_tabs { css, open_tab }
+import ./helpers { bring_home, text }
 
 with test_tabs
 
@@ -7,4 +8,41 @@ test "the pool shows nine crabs in nine shells, and the six cramped ones sweat" 
   expect tab.count(css("[data-crab]")) == 9 and tab.count(css("[data-shell]")) == 9
   expect tab.texts(css("[data-crab]:has(.sweat) .name"))
     == ["Duchess", "Barnaby", "Marge", "Juno", "Wren", "Pip"]
+}
+
+test "nothing can come home until a find is chosen" {
+  tab = open_tab("/")
+  expect text(tab, ".find strong") == "Indigo Bubble | Indigo Conch | Sky Miter"
+  expect text(tab, ".find span span") == "40 mm | 34 mm | 34 mm"
+  expect text(tab, ".find small")
+    == "light · narrow · dome | heavy · narrow · spiky | heavy · narrow · spire"
+  expect tab.is_disabled("Bring it home")
+  tab.click("Sky Miter")
+  expect tab.is_enabled("Bring it home")
+}
+
+test "the forecast follows the choice, and comes true" {
+  tab = open_tab("/")
+
+  // The miter is too small for Duchess and Barnaby, and Fitz already has a dream home.
+  tab.click("Sky Miter")
+  expect text(tab, "#sum") == "6 would move + 7 with room = 13 pearls"
+  tab.click("Indigo Bubble")
+  expect text(tab, "#sum, #par") == "8 would move + 9 with room = 17 pearls | 18 possible"
+  expect text(tab, "#pearls") == "0 pearls"
+
+  tab.click("Bring it home")
+  expect text(tab, "#pearls, #result-title, #earned")
+    == "17 pearls | A chain of 8! | 17 of 18 possible pearls"
+  expect text(tab, "#aftermath") == "Everyone has room. The tide takes the Amber Bubble."
+  expect not tab.is_visible("Bring it home")
+}
+
+test "the tide brings the next visit, with nothing chosen" {
+  tab = open_tab("/")
+  bring_home(tab, "Sky Miter")
+  expect text(tab, "#aftermath").starts_with("Duchess and Barnaby are still cramped.")
+  tab.press("enter")
+  expect text(tab, "#visit, #pearls") == "Visit 2 of 12 | 13 pearls"
+  expect tab.is_disabled("Bring it home") and tab.is_focused(css("#beach"))
 }

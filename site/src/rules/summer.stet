@@ -14,6 +14,8 @@ pub type Visit = Int where 1 <= it <= visits_per_summer
 // How a visit went, and the most pearls that it could have earned.
 pub data Entry { find: ShellId, score: Score, best: Int }
 
+pub fn Entry.is_perfect(self) -> Bool { @score.pearls() == @best }
+
 pub type Summer {
   seed: Int,
   pub readonly visit: Visit = 1,

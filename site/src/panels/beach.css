@@ -1,0 +1,41 @@
+.beach { display: flex; flex-direction: column; gap: 0.75rem; outline: none; }
+.finds { display: grid; grid-template-columns: repeat(auto-fit, minmax(9.5rem, 1fr)); gap: 0.6rem; }
+
+.find {
+  position: relative;
+  display: flex;
+  align-items: center;
+  gap: 0.5rem;
+  padding: 0.5rem;
+  border: 2px solid transparent;
+  border-radius: var(--radius);
+  background: #f7ebcf;
+  font-weight: 400;
+  line-height: 1.3;
+  --portrait: 4.6rem;
+}
+
+.finds:has(> :nth-child(4)) .find { --portrait: 3.4rem; }
+.find:hover { border-color: #d9c391; }
+.find:has(:checked) { border-color: var(--sea); background: var(--shallows); }
+.find:has(:focus-visible) { outline: 2px solid var(--sea); outline-offset: 2px; }
+.find input { position: absolute; inset: 0; width: 100%; height: 100%; margin: 0; opacity: 0; cursor: pointer; }
+.find > span { display: grid; }
+.find small { color: var(--faded); }
+
+.find em {
+  position: absolute;
+  inset: -0.6rem 0.5rem auto auto;
+  padding: 0.1rem 0.5rem;
+  border-radius: 1rem;
+  background: var(--sea);
+  color: white;
+  font-size: 0.7rem;
+  font-style: normal;
+}
+
+footer { display: flex; flex: 1; flex-wrap: wrap; gap: 0.75rem 1.25rem; }
+.forecast { display: grid; flex: 100 1 20rem; align-content: start; gap: 0.3rem; }
+.forecast strong { font-size: 1.05rem; }
+.verdict { display: flex; flex-wrap: wrap; align-items: center; gap: 0.25rem 0.6rem; }
+.choices { display: grid; flex: 1 0 10rem; align-content: start; gap: 0.4rem; }

@@ -1,0 +1,25 @@
+// The title, and how the summer is going.
+import ../game
+import ../rules/summer { visits_per_summer }
+
+pub view Masthead() {
+  <header>
+    <hgroup>
+      <h1>"Hand-Me-Down Shells"</h1>
+      <p>"Nine growing crabs. One new shell a visit. How many can you move?"</p>
+    </hgroup>
+    <div class="calendar">
+      <p id="visit">"Visit {game.season.visit} of {visits_per_summer}"</p>
+      <div class="days" aria-hidden="true">
+        for day in 0..visits_per_summer {
+          <span
+            class.past={day < game.log.size}
+            class.today={day + 1 == game.season.visit}
+            class.perfect={game.log.get(day)?.is_perfect() else false}
+          ></span>
+        }
+      </div>
+    </div>
+    <p id="pearls"><span class="pearl"></span>{game.pearls.with_noun("pearl", "pearls")}</p>
+  </header>
+}

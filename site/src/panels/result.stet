@@ -1,0 +1,28 @@
+// What came of today's find.
+import ../game
+import ../rules/exchange { Exchange }
+import ../rules/summer { Entry }
+import ../words
+
+pub view Result(outcome: Exchange, entry: Entry) {
+  <section class="panel result" aria-labelledby="result-title">
+    <header>
+      <h2 id="result-title">{words.headline(entry.score.moved)}</h2>
+      <span id="earned" class="tag" class.gold={entry.is_perfect()}>
+        if entry.is_perfect() { "★ " }
+        "{entry.score.pearls()} of {entry.best} possible pearls"
+      </span>
+    </header>
+    <p id="aftermath">{words.aftermath(outcome)}</p>
+    if not game.season.is_over() {
+      <button
+        class="primary"
+        autofocus
+        aria-describedby="result-title earned aftermath"
+        on.click={game.turn_tide()}
+      >
+        "Let the tide turn"
+      </button>
+    }
+  </section>
+}
