@@ -20,7 +20,7 @@
 
 html, body { background: var(--paper); }
 h1, h2, h3, p { margin: 0; }
-h2 { font-size: 1.3rem; }
+h2 { font-family: var(--font-heading); font-size: 1.3rem; }
 button.primary { min-height: 2.75rem; padding-inline: 1.25rem; font-size: 1rem; }
 
 .panel { padding: 0.8rem 1rem; border: 1px solid var(--rule); border-radius: 1rem; background: var(--panel); }
@@ -39,3 +39,4 @@ button.primary { min-height: 2.75rem; padding-inline: 1.25rem; font-size: 1rem; 
   background: radial-gradient(circle at 35% 30%, #fff 10%, #f1dfe9 45%, #a79fc6);
   box-shadow: 0 1px 2px #0005;
 }
+.hearts { color: #c22f57; }

@@ -1,6 +1,9 @@
+import widgets/toasts
+import widgets/tooltips
 import ./art/shell_art
 import ./game
 import ./panels/beach { Beach }
+import ./panels/family { Family }
 import ./panels/masthead { Masthead }
 import ./panels/result { Result }
 import ./stage/poses
@@ -15,7 +18,10 @@ view Page() {
         <Scene tableau={poses.at_rest(game.family)}/>
         <Today/>
       </div>
+      <Family/>
     </div>
+    <toasts.ToastList/>
+    <tooltips.Tooltips/>
   </main>
 }
 

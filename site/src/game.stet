@@ -1,4 +1,6 @@
 // The page's state. Each change goes through a method of Summer, which keeps the rules.
+import widgets/toasts
+import ./rules/crabs { Crab }
 import ./rules/pool { ShellId }
 import ./rules/summer { Summer }
 
@@ -14,6 +16,17 @@ pub live best = @season.best()
 pub live log = @season.log
 pub live pearls = @log.sum(entry => entry.score.pearls())
 
+pub fn snacks_for(crab: Crab) -> Size { @season.snacks.count(eater => eater == crab) }
+
+pub fn feed(crab: Crab) {
+  if @season.snacks_left() == 0 and not @season.is_settled() {
+    toasts.show("That's all three snacks. Undo one to feed someone else.")
+  }
+
+  @season.feed(crab)
+}
+
+pub fn take_back_snack(crab: Crab) { @season.take_back_snack(crab) }
 pub fn choose(find: ShellId) { @season.choose(find) }
 pub fn bring_home() { _ = @season.bring_home() }
 

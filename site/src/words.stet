@@ -1,6 +1,7 @@
 // The sentences that the page makes from the state of the pool.
 import ./rules/crabs { Crab, Feature }
 import ./rules/exchange { Exchange }
+import ./rules/opinions { Opinion }
 import ./rules/shells { Shell, Species }
 
 pub fn feature_of(species: Species, feature: Feature) -> Str {
@@ -16,6 +17,17 @@ pub fn features(species: Species) -> Text {
 }
 
 pub fn sized(shell: Shell) -> Text { "{shell.size} mm {shell.title()}" }
+
+// Says where each of a crab's hearts for a shell comes from.
+pub fn reasoning(crab: Crab, shell: Shell, opinion: Opinion) -> Text {
+  var sum = "{opinion.fit.label} {opinion.fit.hearts}"
+  for feature in Feature.all {
+    hearts = crab.hearts_for(feature, shell.species)
+    if hearts > 0 { sum.add(" + {feature_of(shell.species, feature)} {hearts}") }
+  }
+
+  sum
+}
 
 pub fn names(family: [Crab]) -> Text {
   last = family.last() else return "nobody"

@@ -17,12 +17,12 @@
 
 /* Only the crabs in the pool fidget, and each keeps its own time. */
 @media (prefers-reduced-motion: no-preference) {
-  :global(.scene) .eye { animation: blink 5.3s calc(var(--beat) * -1.7s) infinite; }
+  :global(.scene) .eye { animation: blink 5.3s calc(var(--beat) * -1.15s) infinite; }
   :global(.scene) .claw { animation: wave 3.1s calc(var(--beat) * -0.9s) ease-in-out infinite; }
   .walking .legs { animation: scuttle 0.14s linear infinite alternate; }
   .walking .offbeat { animation-direction: alternate-reverse; }
 }
 
-@keyframes blink { 0%, 94%, 100% { scale: 1 1; } 97% { scale: 1 0.1; } }
+@keyframes blink { 0%, 94%, 100% { scale: 1 1; } 97% { scale: 1.1 0.3; } }
 @keyframes wave { 50% { rotate: 16deg; translate: 0 -2px; } }
 @keyframes scuttle { from { transform: skewX(-22deg); } to { transform: skewX(22deg); } }

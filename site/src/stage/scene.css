@@ -7,3 +7,17 @@ text { text-anchor: middle; font-weight: 700; }
 @media (width < 40rem) {
   .name { font-size: 26px; }
 }
+
+.hungry :is([data-crab], [data-shell]) { cursor: pointer; }
+.hungry [data-crab]:hover .name { text-decoration: underline; }
+.gain { font-size: 20px; fill: #fff; stroke: #17606e; stroke-width: 4; paint-order: stroke; stroke-linejoin: round; }
+.morsel { fill: none; stroke: #ff8f6b; stroke-width: 7; stroke-linecap: round; }
+.gain, .morsel { opacity: 0; pointer-events: none; }
+
+@media (prefers-reduced-motion: no-preference) {
+  .gain { animation: float 2.2s 0.5s ease-out; }
+  .morsel { animation: sink 0.6s ease-in; }
+}
+
+@keyframes float { 10%, 70% { opacity: 1; } to { translate: 0 -26px; } }
+@keyframes sink { from { translate: 14px -150px; } 20%, 95% { opacity: 1; } }

@@ -2,13 +2,15 @@
 import ../art/crab_art
 import ../art/scenery
 import ../art/shell_art
+import ../game
 import ./poses { CrabPose, ShellPose, Spot, Tableau }
 
 pub view Scene(tableau: Tableau) {
   <svg
     class="scene"
+    class.hungry={not game.season.is_settled()}
     viewBox="0 0 {scenery.width} {scenery.height}"
-    role="group"
+    role="img"
     aria-label="The tide pool"
   >
     <scenery.Backdrop/>
@@ -26,15 +28,34 @@ fn raised(spot: Spot) -> Text {
 view PlacedShell(pose: ShellPose) {
   live scale = pose.spot.scale
 
-  <g data-shell={pose.shell.title()} transform={on_sand(pose.spot)}>
+  <g
+    data-shell={pose.shell.title()}
+    on.click={if game.family.resident(pose.id) is some(crab) { game.feed(crab) }}
+    transform={on_sand(pose.spot)}
+  >
     <ellipse class="shadow" cx={8.0 * @scale} rx={50.0 * @scale} ry={8.0 * @scale}/>
     <g transform={raised(pose.spot)}><shell_art.Drawing shell={pose.shell}/></g>
   </g>
 }
 
 view PlacedCrab(pose: CrabPose) {
-  <g data-crab={pose.crab.title} transform={on_sand(pose.spot)}>
+  <g data-crab={pose.crab.title} on.click={game.feed(pose.crab)} transform={on_sand(pose.spot)}>
     <g transform={raised(pose.spot)}><crab_art.Drawing crab={pose.crab} fit={pose.fit}/></g>
     <text class="name" class.cramped={not pose.fit.is_comfy} y="28">{pose.crab.title}</text>
+    if not game.season.is_settled() { <Growth key={game.season.visit} pose={pose}/> }
   </g>
+}
+
+// Each of these plays its animation once, when it's first drawn.
+view Growth(pose: CrabPose) {
+  live overhead = -72.0 * pose.spot.scale
+  live spurt = game.season.spurts[Int(pose.crab)]
+
+  if @spurt > 0 {
+    <text class="gain" x="-14" y={@overhead}>"+{@spurt} mm"</text>
+  }
+  for snack in 0..game.snacks_for(pose.crab) key snack {
+    <path class="morsel" d="M-18 -34 a7 7 0 1 0 4 12"/>
+    <text class="gain" x="-14" y={@overhead}>"Yum! +1 mm"</text>
+  }
 }
