@@ -3,6 +3,7 @@ import ./rules/crabs { Crab, Feature }
 import ./rules/exchange { Exchange }
 import ./rules/opinions { Opinion }
 import ./rules/shells { Shell, Species }
+import ./rules/staying { Reason }
 
 pub fn feature_of(species: Species, feature: Feature) -> Str {
   match feature {
@@ -29,10 +30,34 @@ pub fn reasoning(crab: Crab, shell: Shell, opinion: Opinion) -> Text {
   sum
 }
 
-pub fn names(family: [Crab]) -> Text {
-  last = family.last() else return "nobody"
-  others = family[..family.size - 1].map(crab => crab.title).join(", ")
-  if others.is_empty() { last.title } else { "{others} and {last.title}" }
+fn listing(items: [Text]) -> Text {
+  last = items.last() else return "nobody"
+  if items.size == 1 { last } else { "{items[..items.size - 1].join(", ")} and {last}" }
+}
+
+pub fn names(family: [Crab]) -> Text { listing(family.map(crab => "{crab.title}")) }
+
+pub fn feeding(snacks: [Crab]) -> Text {
+  var helpings = List<Text>()
+  for crab in Crab.all {
+    match snacks.count(eater => eater == crab) {
+      0 => {}
+      1 => helpings.push(crab.title)
+      2 => helpings.push("{crab.title} (twice)")
+      else => helpings.push("{crab.title} (three times)")
+    }
+  }
+
+  if helpings.is_empty() { "feed nobody" } else { "feed only {listing(helpings)}" }
+}
+
+pub fn excuse(reason: Reason) -> Text {
+  match reason {
+    :beaten_by(rival) => "{rival.title} picks first"
+    :best_offer(hearts) => "best offer is ♥{hearts}"
+    :too_small(millimeters) => "must grow {millimeters} mm"
+    :too_large => "nothing big enough"
+  }
 }
 
 pub table headline(moved: Size) -> Text {
@@ -53,5 +78,7 @@ pub fn aftermath(outcome: Exchange) -> Text {
   "{comfort} The tide takes the {outcome.after.shells[outcome.leftover].title()}."
 }
 
+expect feeding([:pip, :otis, :pip]) == "feed only Otis and Pip (twice)"
+expect feeding([]) == "feed nobody"
 expect names([:pip]) == "Pip"
 expect names([:otis, :wren, :pip]) == "Otis, Wren and Pip"

@@ -5,12 +5,21 @@ import ../rules/exchange { Exchange }
 import ../rules/plans
 import ../rules/pool { ShellId }
 import ../words
+import ./chain { Chain }
 
 pub view Beach() {
+  var hints_given = 0
+
   <section class="panel beach" id="beach" tabindex="-1" aria-labelledby="beach-title">
     <header>
       <h2 id="beach-title">"On the beach"</h2>
-      <p>"You can carry one shell home."</p>
+      <p role="status">
+        if @hints_given == 0 {
+          "You can carry one shell home."
+        } else {
+          <Hint names_snacks={@hints_given > 1}/>
+        }
+      </p>
     </header>
     <div class="finds" role="radiogroup" aria-label="Today's finds">
       for find in game.season.finds { <Find id={find}/> }
@@ -28,9 +37,24 @@ pub view Beach() {
         <button class="primary" disabled={game.outcome is none} on.click={game.bring_home()}>
           "Bring it home"
         </button>
+        <button class="ghost" disabled={@hints_given > 1} on.click={@hints_given += 1}>
+          if @hints_given == 0 { "Hint" } else { "Another hint" }
+        </button>
       </div>
     </footer>
   </section>
+}
+
+view Hint(names_snacks: Bool) {
+  live find = game.family.shells[game.best.plan.find].title()
+
+  <mark id="hint">
+    if names_snacks {
+      "Try the {@find}, and {words.feeding(game.best.plan.snacks)}."
+    } else {
+      "Try the {@find}."
+    }
+  </mark>
 }
 
 view Find(id: ShellId) {
@@ -67,5 +91,9 @@ view Forecast(outcome: Exchange) {
     } else {
       <span id="par" class="tag">"{game.best.pearls} possible"</span>
     }
+  </p>
+  <Chain outcome={outcome}/>
+  <p id="leftover">
+    "The {words.sized(outcome.after.shells[outcome.leftover])} would be left over."
   </p>
 }

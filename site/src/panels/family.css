@@ -30,6 +30,7 @@ li {
 .home small { overflow: hidden; text-overflow: ellipsis; }
 .cramped { background: var(--blush); }
 .cramped .fit { color: var(--coral); }
+.staying { display: grid; grid-column: 3; padding-inline-start: 0.25rem; }
 .arrow { display: flex; color: var(--sea); }
 
 .feed { grid-area: feed; min-height: 2.1rem; padding: 0; border: 1px solid #e9b9a6; background: white; color: var(--coral); font-size: 0.8rem; font-weight: 600; }

@@ -3,6 +3,7 @@ import ../game
 import ../rules/exchange { Exchange }
 import ../rules/summer { Entry }
 import ../words
+import ./chain { Chain }
 
 pub view Result(outcome: Exchange, entry: Entry) {
   <section class="panel result" aria-labelledby="result-title">
@@ -13,6 +14,7 @@ pub view Result(outcome: Exchange, entry: Entry) {
         "{entry.score.pearls()} of {entry.best} possible pearls"
       </span>
     </header>
+    <Chain outcome={outcome}/>
     <p id="aftermath">{words.aftermath(outcome)}</p>
     if not game.season.is_over() {
       <button

@@ -1,0 +1,19 @@
+// An exchange at a glance: each crab that moved, in order, in the shell that it took.
+import ../art/crab_art
+import ../art/shell_art
+import ../rules/exchange { Exchange }
+
+pub view Chain(outcome: Exchange) {
+  <ol class="chain" aria-label="The chain of moves">
+    for i, move in outcome.moves key i {
+      shell = outcome.after.shells[move.to]
+      <li data-tip="{move.crab.title} gets the {shell.title()}">
+        <svg viewBox="-55 -100 144 108" role="img" aria-label={shell.title()}>
+          <shell_art.Drawing shell={shell}/>
+          <crab_art.Drawing crab={move.crab} fit={outcome.after.opinion(move.crab, move.to).fit}/>
+        </svg>
+        {move.crab.title}
+      </li>
+    }
+  </ol>
+}

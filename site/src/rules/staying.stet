@@ -1,0 +1,28 @@
+// Why a crab was left out of a chain, which tells the player what a snack might change.
+import ./crabs { Crab }
+import ./exchange { Exchange }
+import ./opinions { max_room }
+
+pub type Reason =
+  | beaten_by(Crab)
+  | best_offer(hearts: Int)
+  | too_small(millimeters: Int)
+  | too_large
+
+// This is for a crab that didn't move.
+pub fn reason(outcome: Exchange, crab: Crab) -> Reason {
+  pool = outcome.before
+  if outcome.moves.last_where(move => pool.wants(crab, move.to)) is some(lost) {
+    return :beaten_by(lost.crab)
+  }
+
+  vacancies = outcome.moves.map(move => move.to) + [outcome.leftover]
+  offers = vacancies.map(shell => pool.opinion(crab, shell))
+  if offers.filter(offer => offer.fit.is_comfy).max_by(offer => offer.hearts) is some(best) {
+    return :best_offer(best.hearts)
+  }
+
+  nearest =
+    offers.filter(offer => offer.fit == :huge).min_by(offer => offer.room) else return :too_large
+  :too_small(nearest.room - max_room)
+}
