@@ -5,6 +5,7 @@
 :root {
   --font-heading: "Iowan Old Style", "Palatino Linotype", Palatino, Georgia, serif;
   --radius: 0.7rem;
+  --wide-link: clamp(3.3rem, 5.6vw, 5rem);
   --paper: #fbf4e4;
   --panel: #fffdf7;
   --rule: #e6dac0;

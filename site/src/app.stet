@@ -3,11 +3,18 @@ import widgets/tooltips
 import ./art/shell_art
 import ./game
 import ./panels/beach { Beach }
+import ./panels/commentary { Commentary }
 import ./panels/family { Family }
 import ./panels/masthead { Masthead }
 import ./panels/result { Result }
+import ./stage/choreography
 import ./stage/poses
 import ./stage/scene { Scene }
+
+live tableau = match (game.outcome, game.cue) {
+  (some(outcome), some(cue)) => choreography.tableau_at(outcome, cue)
+  else => poses.at_rest(game.family)
+}
 
 view Page() {
   <main class="light">
@@ -15,7 +22,7 @@ view Page() {
     <Masthead/>
     <div class="board">
       <div class="shore">
-        <Scene tableau={poses.at_rest(game.family)}/>
+        <Scene tableau={@tableau}/>
         <Today/>
       </div>
       <Family/>
@@ -27,7 +34,9 @@ view Page() {
 
 view Today() {
   if not game.season.is_settled() {
-    <Beach/>
+    <Beach key={game.season.visit}/>
+  } else if game.outcome is some(outcome) and game.cue is some(cue) {
+    <Commentary outcome={outcome} cue={cue}/>
   } else if game.outcome is some(outcome) and game.log.last() is some(entry) {
     <Result outcome={outcome} entry={entry}/>
   }

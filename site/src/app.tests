@@ -32,6 +32,7 @@ test "the forecast follows the choice, and comes true" {
   expect text(tab, "#pearls") == "0 pearls"
 
   tab.click("Bring it home")
+  tab.click("Skip")
   expect text(tab, "#pearls, #result-title, #earned")
     == "17 pearls | A chain of 8! | 17 of 18 possible pearls"
   expect text(tab, "#aftermath") == "Everyone has room. The tide takes the Amber Bubble."

@@ -2,18 +2,36 @@
 import widgets/toasts
 import ./rules/crabs { Crab }
 import ./rules/pool { ShellId }
-import ./rules/summer { Summer }
+import ./rules/summer { Entry, Summer }
+import ./stage/script { Cue }
 
 // Everyone's first summer is the same one, so friends can compare their pearls.
 const first_seed = 7
 
 pub var season = Summer(first_seed)
 
-// The pool as the player sees it now.
-pub live family = @season.pool()
 pub live outcome = @season.outcome()
 pub live best = @season.best()
-pub live log = @season.log
+
+// A visit is settled before its show begins, so cutting the show short can't strand a crab.
+var show_seconds = 0.0
+live move_count = @outcome?.moves.size else 0
+
+pub live cue: Cue? = if play_show.running {
+  script.cue_at(@show_seconds, @move_count)
+} else {
+  none
+}
+
+// While the show plays, these hold back its result.
+pub live family = if play_show.running { @season.fed_pool() } else { @season.pool() }
+
+pub live log: List<Entry> = if play_show.running {
+  @season.log[..@season.visit - 1]
+} else {
+  @season.log
+}
+
 pub live pearls = @log.sum(entry => entry.score.pearls())
 
 pub fn snacks_for(crab: Crab) -> Size { @season.snacks.count(eater => eater == crab) }
@@ -28,7 +46,28 @@ pub fn feed(crab: Crab) {
 
 pub fn take_back_snack(crab: Crab) { @season.take_back_snack(crab) }
 pub fn choose(find: ShellId) { @season.choose(find) }
-pub fn bring_home() { _ = @season.bring_home() }
+
+pub fn bring_home() {
+  if not @season.bring_home() { return }
+  Window.scroll_into_view("scene")
+  if not Window.matches_media("(prefers-reduced-motion: reduce)") { play_show() }
+}
+
+action play_show() {
+  restart if running
+
+  @show_seconds = 0.0
+  var last_frame = await Window.next_frame()
+  while @cue is not none {
+    now = await Window.next_frame()
+
+    // A hidden tab gets no frames, so a long gap counts as a short one.
+    @show_seconds += min(now - last_frame, 100.0) / 1000.0
+    last_frame = now
+  }
+}
+
+pub fn end_show() { play_show.stop() }
 
 pub fn turn_tide() {
   if @season.turn_tide() { Window.focus("beach") }

@@ -6,4 +6,11 @@ pub fn text(tab: BrowserTab, selector: Str) -> Text { tab.texts(css(selector)).j
 pub fn bring_home(tab: BrowserTab, find: Str) {
   tab.click(find)
   tab.click("Bring it home")
+  tab.click("Skip")
+}
+
+// The shell that the picture has in the same place as the crab.
+pub fn shell_drawn_on(tab: BrowserTab, crab: Str) -> Text? {
+  place = try tab.attribute(css("[data-crab={crab}]"), "transform")
+  tab.attribute(css("[data-shell][transform='{place}']"), "data-shell")
 }

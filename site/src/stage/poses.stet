@@ -6,23 +6,37 @@ import ../rules/shells { Shell }
 
 // x and y are a point on the sand, and lift is the height above it.
 pub data Spot { x: F64, y: F64, lift: F64 = 0.0, scale: F64 = 1.0 }
-pub Spot is vector
+Spot is vector
+
+// Goes a part of the way, from 0 to 1, with a gentle start and stop.
+pub fn Spot.toward(self, goal: Spot, progress: F64) -> Spot {
+  self + (goal - self) * (progress * progress * (3.0 - 2.0 * progress))
+}
 
 fn Spot.scaled(self, factor: F64) -> Spot { Spot { ..self, scale: @scale * factor } }
 
-pub data CrabPose { crab: Crab, spot: Spot, fit: Fit }
+pub data CrabPose {
+  crab: Crab,
+  spot: Spot,
+  fit: Fit,
+  name_scale: F64,
+  is_bare: Bool = false,
+  is_walking: Bool = false,
+  remark: Text? = none,
+}
+
 pub data ShellPose { id: ShellId, shell: Shell, spot: Spot }
 pub data Tableau { crabs: List<CrabPose> = [], shells: List<ShellPose> = [] }
 
 // These are far enough apart that no two crabs overlap, even at the end of the summer.
 pub table haunt_of(crab: Crab) -> Spot {
   :duchess => Spot { x: 480.0, y: 452.0 }
-  :barnaby => Spot { x: 760.0, y: 296.0 }
-  :marge   => Spot { x: 128.0, y: 438.0 }
-  :otis    => Spot { x: 392.0, y: 284.0 }
+  :barnaby => Spot { x: 764.0, y: 300.0 }
+  :marge   => Spot { x: 120.0, y: 448.0 }
+  :otis    => Spot { x: 400.0, y: 280.0 }
   :clem    => Spot { x: 836.0, y: 444.0 }
-  :fitz    => Spot { x: 214.0, y: 304.0 }
-  :juno    => Spot { x: 580.0, y: 306.0 }
+  :fitz    => Spot { x: 228.0, y: 290.0 }
+  :juno    => Spot { x: 584.0, y: 292.0 }
   :wren    => Spot { x: 668.0, y: 428.0 }
   :pip     => Spot { x: 308.0, y: 424.0 }
 }
@@ -41,9 +55,14 @@ table bulge(fit: Fit) -> F64 {
   :roomy or :huge => 0.9
 }
 
-pub fn crab_pose(pool: Pool, crab: Crab, spot: Spot) -> CrabPose {
-  fit = pool.opinion_of_home(crab).fit
-  CrabPose { crab, fit, spot: spot.scaled(scale_for(pool.size_of(crab), pool) * bulge(fit)) }
+pub fn crab_pose(pool: Pool, crab: Crab, home: ShellId, spot: Spot) -> CrabPose {
+  fit = pool.opinion(crab, home).fit
+  CrabPose {
+    crab,
+    fit,
+    name_scale: spot.scale.sqrt(),
+    spot: spot.scaled(scale_for(pool.size_of(crab), pool) * bulge(fit)),
+  }
 }
 
 pub fn shell_pose(pool: Pool, id: ShellId, spot: Spot) -> ShellPose {
@@ -52,7 +71,7 @@ pub fn shell_pose(pool: Pool, id: ShellId, spot: Spot) -> ShellPose {
 
 pub fn at_rest(pool: Pool) -> Tableau {
   Tableau {
-    crabs: Crab.all.map(crab => crab_pose(pool, crab, haunt_of(crab))),
+    crabs: Crab.all.map(crab => crab_pose(pool, crab, pool.home_of(crab), haunt_of(crab))),
     shells: Crab.all.map(crab => shell_pose(pool, pool.home_of(crab), haunt_of(crab))),
   }
 }

@@ -1,11 +1,14 @@
 .scene { display: block; width: 100%; border-radius: 1rem; user-select: none; }
-.shadow { fill: #2f5a58; opacity: 0.2; }
+.shadow { fill: #2f5a58; }
 text { text-anchor: middle; font-weight: 700; }
 .name { font-size: 17px; fill: #22454d; }
 .name.cramped { fill: #a82f1b; }
+.remark { fill: white; }
+.remark text { font-size: 17px; fill: var(--ink); }
 
 @media (width < 40rem) {
   .name { font-size: 26px; }
+  .remark { transform: scale(1.3); }
 }
 
 .hungry :is([data-crab], [data-shell]) { cursor: pointer; }
@@ -16,8 +19,10 @@ text { text-anchor: middle; font-weight: 700; }
 
 @media (prefers-reduced-motion: no-preference) {
   .gain { animation: float 2.2s 0.5s ease-out; }
+  .remark { animation: pop 0.2s ease-out; }
   .morsel { animation: sink 0.6s ease-in; }
 }
 
 @keyframes float { 10%, 70% { opacity: 1; } to { translate: 0 -26px; } }
+@keyframes pop { from { scale: 0.3; } }
 @keyframes sink { from { translate: 14px -150px; } 20%, 95% { opacity: 1; } }

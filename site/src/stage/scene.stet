@@ -7,6 +7,7 @@ import ./poses { CrabPose, ShellPose, Spot, Tableau }
 
 pub view Scene(tableau: Tableau) {
   <svg
+    id="scene"
     class="scene"
     class.hungry={not game.season.is_settled()}
     viewBox="0 0 {scenery.width} {scenery.height}"
@@ -16,6 +17,9 @@ pub view Scene(tableau: Tableau) {
     <scenery.Backdrop/>
     for pose in tableau.shells key pose.id { <PlacedShell pose={pose}/> }
     for pose in tableau.crabs key pose.crab { <PlacedCrab pose={pose}/> }
+    for pose in tableau.crabs key pose.crab {
+      if pose.remark is some(text) { <Remark text={text} speaker={pose.spot}/> }
+    }
   </svg>
 }
 
@@ -33,15 +37,35 @@ view PlacedShell(pose: ShellPose) {
     on.click={if game.family.resident(pose.id) is some(crab) { game.feed(crab) }}
     transform={on_sand(pose.spot)}
   >
-    <ellipse class="shadow" cx={8.0 * @scale} rx={50.0 * @scale} ry={8.0 * @scale}/>
+    <ellipse
+      class="shadow"
+      cx={8.0 * @scale}
+      rx={50.0 * @scale}
+      ry={8.0 * @scale}
+      opacity={max(0.2 - pose.spot.lift / 1500.0, 0.0)}
+    />
     <g transform={raised(pose.spot)}><shell_art.Drawing shell={pose.shell}/></g>
   </g>
 }
 
 view PlacedCrab(pose: CrabPose) {
   <g data-crab={pose.crab.title} on.click={game.feed(pose.crab)} transform={on_sand(pose.spot)}>
-    <g transform={raised(pose.spot)}><crab_art.Drawing crab={pose.crab} fit={pose.fit}/></g>
-    <text class="name" class.cramped={not pose.fit.is_comfy} y="28">{pose.crab.title}</text>
+    <g transform={raised(pose.spot)}>
+      <crab_art.Drawing
+        crab={pose.crab}
+        fit={pose.fit}
+        is_bare={pose.is_bare}
+        is_walking={pose.is_walking}
+      />
+    </g>
+    <text
+      class="name"
+      class.cramped={not pose.fit.is_comfy}
+      y="30"
+      transform="scale({pose.name_scale})"
+    >
+      {pose.crab.title}
+    </text>
     if not game.season.is_settled() { <Growth key={game.season.visit} pose={pose}/> }
   </g>
 }
@@ -58,4 +82,21 @@ view Growth(pose: CrabPose) {
     <path class="morsel" d="M-18 -34 a7 7 0 1 0 4 12"/>
     <text class="gain" x="-14" y={@overhead}>"Yum! +1 mm"</text>
   }
+}
+
+view Remark(text: Str, speaker: Spot) {
+  live width = 20.0 + 9.5 * F64(text.char_count())
+
+  <g
+    transform={on_sand(Spot {
+      x: speaker.x - 16.0 * speaker.scale,
+      y: speaker.y - 66.0 * speaker.scale,
+    })}
+  >
+    <g class="remark">
+      <path d="M-7 -9 L0 0 7 -9 Z"/>
+      <rect x={-@width / 2.0} y="-38" width={@width} height="30" rx="15"/>
+      <text y="-17">{text}</text>
+    </g>
+  </g>
 }

@@ -1,0 +1,39 @@
+// The words that go with the show.
+import ../game
+import ../rules/exchange { Exchange }
+import ../stage/script { Act, Cue }
+import ../words
+import ./chain { Chain }
+
+const field_notes = [
+  "Wild hermit crabs really do line up by size to swap shells. Biologists call it a vacancy chain.",
+  "A hermit crab can't grow a shell. Every one of these homes was built by a snail.",
+  "The swap is a rush because a hermit crab's back half is soft, and has no armor of its own.",
+  "A crab that finds too large a shell may wait beside it for hours, until a larger crab turns up.",
+  "Most hermit crabs curl to the right, to match the way that most snail shells wind.",
+  "Some hermit crabs keep anemones on their shells, and take them along when they move.",
+]
+
+fn caption(act: Act, outcome: Exchange) -> Text {
+  find = outcome.before.shells[outcome.find]
+  first = outcome.moves.first()?.crab
+  match (act, first) {
+    (:sinking, _) => "The {words.sized(find)} sinks to the sand."
+    (:inspecting, _) => "Everyone has a look, and an opinion."
+    (:lining_up, _) => "They line up by size…"
+    (_, none) => "Nobody wants it."
+    (:rushing, some(crab)) => "{crab.title} goes first!"
+    else => "The {outcome.after.shells[outcome.leftover].title()} drifts away."
+  }
+}
+
+pub view Commentary(outcome: Exchange, cue: Cue) {
+  <section class="panel commentary" aria-label="The exchange">
+    <header>
+      <h2 id="caption" aria-live="polite">{caption(cue.act, outcome)}</h2>
+      <button autofocus on.click={game.end_show()}>"Skip"</button>
+    </header>
+    <Chain outcome={outcome} landed={cue.landings(outcome.moves.size)}/>
+    <p><strong>"Field note. "</strong>{field_notes[(game.season.visit - 1) % field_notes.size]}</p>
+  </section>
+}

@@ -1,0 +1,50 @@
+import test_tabs { BrowserTab, becomes_true, css, open_tab, wait }
+import ../helpers { shell_drawn_on, text }
+
+with test_tabs
+
+fn start_show(find: Str) -> BrowserTab {
+  tab = open_tab("/")
+  tab.set_frame_rate(10)
+  tab.click(find)
+  tab.click("Bring it home")
+  tab
+}
+
+test "the crabs inspect the find, line up and hop, and only then are the pearls counted" {
+  tab = start_show("Sky Miter")
+  expect text(tab, "#caption") == "The 34 mm Sky Miter sinks to the sand."
+  wait(5s)
+  expect tab.texts(css(".remark"))[..5]
+    == ["A thimble", "Too small", "Oh, yes please", "Too narrow", "A cathedral!"]
+  wait(1s)
+  expect text(tab, "#caption") == "They line up by size…"
+  expect becomes_true(3s, () => text(tab, "[data-crab]:has(.tail) .name") == "Marge")
+  expect text(tab, "#pearls, #caption, .chain li:not(.pending)") == "0 pearls | Marge goes first!"
+  wait(6s)
+  expect text(tab, "#pearls, #result-title") == "13 pearls | A chain of 6!"
+  expect shell_drawn_on(tab, "Marge") == "Sky Miter"
+  expect shell_drawn_on(tab, "Otis") == "Sky Moon Snail"
+  expect shell_drawn_on(tab, "Duchess") == "Jade Turban"
+}
+
+test "a show that's skipped in mid-hop leaves everyone housed, and the next starts from the top" {
+  tab = start_show("Indigo Bubble")
+  wait(8s)
+  expect tab.count(css(".tail")) > 0
+  tab.click("Skip")
+  expect tab.count(css(".tail")) == 0 and tab.count(css("[data-shell]")) == 9
+  expect shell_drawn_on(tab, "Pip") == "Rose Conch"
+  tab.click("Let the tide turn")
+  tab.click(css(".find:first-child input"))
+  tab.click("Bring it home")
+  expect text(tab, "#caption").ends_with("sinks to the sand.")
+}
+
+test "someone who asks for less motion goes straight to the result" {
+  tab = open_tab("/")
+  tab.set_reduced_motion(true)
+  tab.click("Sky Miter")
+  tab.click("Bring it home")
+  expect text(tab, "#result-title") == "A chain of 6!"
+}
