@@ -2,6 +2,7 @@ import widgets/toasts
 import widgets/tooltips
 import ./art/shell_art
 import ./game
+import ./panels/album { Album }
 import ./panels/beach { Beach }
 import ./panels/commentary { Commentary }
 import ./panels/family { Family }
@@ -27,6 +28,7 @@ view Page() {
       </div>
       <Family/>
     </div>
+    <Album/>
     <toasts.ToastList/>
     <tooltips.Tooltips/>
   </main>

@@ -1,6 +1,7 @@
 // The sentences that the page makes from the state of the pool.
 import ./rules/crabs { Crab, Feature }
 import ./rules/exchange { Exchange }
+import ./rules/heirlooms { Tenancy }
 import ./rules/opinions { Opinion }
 import ./rules/shells { Shell, Species }
 import ./rules/staying { Reason }
@@ -78,6 +79,31 @@ pub fn aftermath(outcome: Exchange) -> Text {
   "{comfort} The tide takes the {outcome.after.shells[outcome.leftover].title()}."
 }
 
+// Tells of the most lived-in shell that changed hands, if any was a hand-me-down.
+pub fn heritage(outcome: Exchange) -> Text? {
+  histories = outcome.moves.map(move => heirlooms.history(outcome.after, move.to))
+  oldest = try histories.max_by(heirloom => heirloom.crab_count())
+  if oldest.crab_count() < 2 { return none }
+  var tenants = List<Crab>()
+  for tenancy in oldest.tenancies {
+    if not tenants.has(tenancy.crab) { tenants.push(tenancy.crab) }
+  }
+
+  "The {outcome.after.shells[oldest.id].title()} has now housed {names(tenants)}."
+}
+
+pub fn dates(tenancy: Tenancy) -> Text {
+  match (tenancy.since, tenancy.until) {
+    (0, none) => "from the start"
+    (0, some(last)) => "until visit {last}"
+    (first, none) => "since visit {first}"
+    (first, some(last)) if first == last => "briefly, visit {first}"
+    (first, some(last)) => "visits {first}–{last}"
+  }
+}
+
+expect dates(Tenancy { crab: :pip, since: 2, until: 5 }) == "visits 2–5"
+expect dates(Tenancy { crab: :pip, since: 2, until: 2 }) == "briefly, visit 2"
 expect feeding([:pip, :otis, :pip]) == "feed only Otis and Pip (twice)"
 expect feeding([]) == "feed nobody"
 expect names([:pip]) == "Pip"

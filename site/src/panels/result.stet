@@ -15,7 +15,10 @@ pub view Result(outcome: Exchange, entry: Entry) {
       </span>
     </header>
     <Chain outcome={outcome}/>
-    <p id="aftermath">{words.aftermath(outcome)}</p>
+    <div>
+      <p id="aftermath">{words.aftermath(outcome)}</p>
+      if words.heritage(outcome) is some(news) { <p id="heritage">{news}</p> }
+    </div>
     if not game.season.is_over() {
       <button
         class="primary"

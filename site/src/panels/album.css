@@ -1,0 +1,14 @@
+header { margin-block: 0.5rem 0.75rem; }
+header p, small { color: var(--faded); }
+.pages { display: grid; grid-template-columns: repeat(auto-fill, minmax(min(13rem, 45%), 1fr)); gap: 0.7rem; }
+
+article { position: relative; display: flex; flex-direction: column; align-items: center; padding-inline: 0.7rem; text-align: center; --portrait: 5.2rem; }
+.vacant { border-style: dashed; border-color: #cdbd98; background: none; }
+.tag { align-self: end; margin-bottom: -0.6rem; font-size: 0.72rem; }
+h3 { font-family: var(--font-heading); font-size: 1.1rem; }
+.whereabouts { margin-block: 0.2rem 0.5rem; color: var(--sea); font-weight: 600; }
+.vacant .whereabouts { color: var(--faded); font-style: italic; font-weight: 400; }
+
+ol { width: 100%; margin: 0; padding: 0; }
+li { display: flex; align-items: center; gap: 0.35rem; margin: 0; padding-block: 0.15rem; border-top: 1px solid var(--rule); --portrait: 1.3rem; }
+li small { margin-inline-start: auto; font-size: 0.72rem; text-align: end; }

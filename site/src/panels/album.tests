@@ -1,0 +1,20 @@
+import test_tabs { css, open_tab }
+import ../helpers { bring_home, text }
+
+with test_tabs
+
+test "each shell lists its tenants, and finds that stayed on the beach aren't kept" {
+  tab = open_tab("/")
+  expect text(tab, "#heirloom-2 li") == "Marge from the start"
+  bring_home(tab, "Sky Miter")
+  expect text(tab, "#heirloom-2 :is(.tag, h3, .whereabouts, li)")
+    == "2 crabs | Sky Moon Snail | Home to Otis | Marge until visit 1 | Otis since visit 1"
+  expect text(tab, "#heirloom-8 :is(h3, .whereabouts, li)")
+    == "Amber Bubble | Out with the tide | Pip until visit 1"
+  expect text(tab, "#heritage") == "The Sky Moon Snail has now housed Marge and Otis."
+
+  titles = tab.texts(css(".album h3"))
+  expect titles[..5]
+    == ["Sky Moon Snail", "Lemon Wentletrap", "Violet Star Shell", "Indigo Whelk", "Rose Conch"]
+  expect titles[5..] == ["Jade Turban", "Coral Miter", "Amber Crown", "Amber Bubble", "Sky Miter"]
+}
