@@ -41,3 +41,4 @@ button.primary { min-height: 2.75rem; padding-inline: 1.25rem; font-size: 1rem; 
   box-shadow: 0 1px 2px #0005;
 }
 .hearts { color: #c22f57; }
+[role="tab"] { font: 700 1.15rem var(--font-heading); }

@@ -1,12 +1,14 @@
+import widgets/dialog
 import widgets/toasts
 import widgets/tooltips
 import ./art/shell_art
 import ./game
-import ./panels/album { Album }
 import ./panels/beach { Beach }
 import ./panels/commentary { Commentary }
 import ./panels/family { Family }
+import ./panels/farewell { Farewell }
 import ./panels/masthead { Masthead }
+import ./panels/notebook { Notebook }
 import ./panels/result { Result }
 import ./stage/choreography
 import ./stage/poses
@@ -21,6 +23,7 @@ view Page() {
   <main class="light">
     <shell_art.SharedShapes/>
     <Masthead/>
+    if game.season.is_over() and game.cue is none { <Farewell/> }
     <div class="board">
       <div class="shore">
         <Scene tableau={@tableau}/>
@@ -28,7 +31,8 @@ view Page() {
       </div>
       <Family/>
     </div>
-    <Album/>
+    <Notebook/>
+    <dialog.ConfirmDialog/>
     <toasts.ToastList/>
     <tooltips.Tooltips/>
   </main>
@@ -36,7 +40,7 @@ view Page() {
 
 view Today() {
   if not game.season.is_settled() {
-    <Beach key={game.season.visit}/>
+    <Beach key={(game.season.seed, game.season.visit)}/>
   } else if game.outcome is some(outcome) and game.cue is some(cue) {
     <Commentary outcome={outcome} cue={cue}/>
   } else if game.outcome is some(outcome) and game.log.last() is some(entry) {

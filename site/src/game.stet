@@ -69,6 +69,12 @@ action play_show() {
 
 pub fn end_show() { play_show.stop() }
 
+pub fn start_over() {
+  end_show()
+  @season = Summer(Random.below(1_000_000))
+  Window.focus("beach")
+}
+
 pub fn turn_tide() {
   if @season.turn_tide() { Window.focus("beach") }
 }

@@ -14,3 +14,11 @@ pub fn shell_drawn_on(tab: BrowserTab, crab: Str) -> Text? {
   place = try tab.attribute(css("[data-crab={crab}]"), "transform")
   tab.attribute(css("[data-shell][transform='{place}']"), "data-shell")
 }
+
+// Brings home the first find on every visit.
+pub fn play_summer(tab: BrowserTab) {
+  for visit in 1..=12 {
+    if visit > 1 { tab.click("Let the tide turn") }
+    bring_home(tab, css(".find:first-child input"))
+  }
+}

@@ -1,5 +1,5 @@
-header { margin-block: 0.5rem 0.75rem; }
-header p, small { color: var(--faded); }
+.invitation { margin-bottom: 0.75rem; }
+.invitation, small { color: var(--faded); }
 .pages { display: grid; grid-template-columns: repeat(auto-fill, minmax(min(13rem, 45%), 1fr)); gap: 0.7rem; }
 
 article { position: relative; display: flex; flex-direction: column; align-items: center; padding-inline: 0.7rem; text-align: center; --portrait: 5.2rem; }

@@ -7,11 +7,10 @@ import ../rules/pool { ShellId }
 import ../words
 
 pub view Album() {
-  <section class="album" aria-labelledby="album-title">
-    <header>
-      <h2 id="album-title">"Heirlooms"</h2>
-      <p>"Every shell remembers its tenants. Can you hand one down through all nine?"</p>
-    </header>
+  <section class="album" aria-label="Heirlooms">
+    <p class="invitation">
+      "Every shell remembers its tenants. Can you hand one down through all nine?"
+    </p>
     <div class="pages">
       for heirloom in heirlooms.album(game.family) { <AlbumPage heirloom={heirloom}/> }
     </div>

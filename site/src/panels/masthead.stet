@@ -1,6 +1,25 @@
 // The title, and how the summer is going.
+import widgets/dialog
 import ../game
 import ../rules/summer { visits_per_summer }
+
+action ask_to_start_over() {
+  skip if running
+
+  is_under_way = not game.season.log.is_empty() and not game.season.is_over()
+  if is_under_way {
+    is_sure = await dialog.confirm(
+      "Start a new summer?",
+      detail: "This summer's pearls and heirlooms will be lost.",
+      accept: "Start over",
+      decline: "Keep playing",
+      is_destructive: true,
+    )
+    if not is_sure { return }
+  }
+
+  game.start_over()
+}
 
 pub view Masthead() {
   <header>
@@ -21,5 +40,8 @@ pub view Masthead() {
       </div>
     </div>
     <p id="pearls"><span class="pearl"></span>{game.pearls.with_noun("pearl", "pearls")}</p>
+    <div class="tools">
+      <button class="ghost" on.click={ask_to_start_over()}>"New summer"</button>
+    </div>
   </header>
 }

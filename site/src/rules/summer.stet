@@ -17,7 +17,7 @@ pub data Entry { find: ShellId, score: Score, best: Int }
 pub fn Entry.is_perfect(self) -> Bool { @score.pearls() == @best }
 
 pub type Summer {
-  seed: Int,
+  pub readonly seed: Int,
   pub readonly visit: Visit = 1,
   // This is the pool as the player found it today. The snacks and the moves are worked out from it.
   pub readonly morning: Pool,

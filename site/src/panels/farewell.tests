@@ -1,0 +1,63 @@
+import test_tabs { BrowserTab, css, open_tab }
+import ../helpers { bring_home, play_summer, text }
+
+with test_tabs
+
+fn column(tab: BrowserTab, number: Int) -> List<Int> {
+  tab.texts(css("tbody tr > :nth-child({number})")).filter_map(cell => cell.to_int())
+}
+
+test "the logbook has a row for each visit" {
+  tab = open_tab("/")
+  tab.click("Logbook")
+  expect tab.is_visible("Bring a shell home, and the visit will be written up here.")
+  bring_home(tab, "Sky Miter")
+  expect text(tab, "tbody tr > *") == "1 | 34 mm Sky Miter | 6 | 7 | 13 | 18"
+}
+
+test "the summer ends after twelve visits, with totals that agree with the notebook" {
+  set_time_limit(120s)
+  tab = open_tab("/")
+  tab.click("Feed Fitz")
+  play_summer(tab)
+  expect text(tab, "#visit") == "Visit 12 of 12" and not tab.is_visible("Let the tide turn")
+
+  tenants = tab.texts(css("article:first-child li")).map(line => "{line.cut(' ').0}")
+  treasure = text(tab, "article:first-child h3")
+  expect text(tab, "#treasure")
+    == "The family heirloom is the {treasure}, which has housed {Set.of(tenants).size} crabs."
+
+  tab.click("Logbook")
+  (pearls, possible) = (column(tab, 5), column(tab, 6))
+  perfect = List.filled_by(12, i => pearls[i] == possible[i]).count(is_equal => is_equal)
+  expect text(tab, ".farewell dd") == "{pearls.sum()} | 9 | {perfect}"
+  expect tab.count(css(".days .perfect")) == perfect
+  expect pearls.sum() < 130 and text(tab, "#rank") == "Beachcomber"
+
+  tab.click("Play another summer")
+  expect text(tab, "#visit, #pearls, #rank") == "Visit 1 of 12 | 0 pearls"
+}
+
+test "a summer that's under way is only given up after a question" {
+  tab = open_tab("/")
+  bring_home(tab, "Sky Miter")
+  tab.click("New summer")
+  tab.click("Keep playing")
+  expect text(tab, "#pearls") == "13 pearls"
+  tab.click("New summer")
+  tab.click("Start over")
+  expect text(tab, "#pearls") == "0 pearls" and tab.count(css(".album li")) == 9
+}
+
+test "a new summer forgets a show that's playing, and a hint" {
+  tab = open_tab("/")
+  tab.click("Sky Miter")
+  tab.click("Bring it home")
+  tab.click("New summer")
+  tab.click("Start over")
+  tab.click(css(".find:first-child input"))
+  expect tab.count(css("[data-shell]")) == 9
+  tab.click("Hint")
+  tab.click("New summer")
+  expect text(tab, "#hint") == ""
+}

@@ -1,0 +1,31 @@
+// What there is to read below the pool.
+import widgets/tabs
+import ./album { Album }
+import ./logbook { Logbook }
+
+table Chapter | title: Str {
+  heirlooms   | "Heirlooms"
+  logbook     | "Logbook"
+}
+
+var chapter = Chapter.heirlooms
+
+pub view Notebook() {
+  <div id="notebook">
+    <tabs.Tabs
+      id="chapters"
+      aria-label="Notebook"
+      items={Chapter.all}
+      selected={@chapter}
+      on.select={@chapter = value}
+    >
+      view label(tab) { {tab.title} }
+    </tabs.Tabs>
+    <tabs.Panel id="chapters">
+      match @chapter {
+        :heirlooms => <Album/>
+        :logbook => <Logbook/>
+      }
+    </tabs.Panel>
+  </div>
+}
