@@ -23,6 +23,9 @@ view Page() {
   <main class="light">
     <shell_art.SharedShapes/>
     <Masthead/>
+    if game.is_save_unreadable {
+      <p class="alert warning">"Your saved summer couldn't be read, so this is a fresh one."</p>
+    }
     if game.season.is_over() and game.cue is none { <Farewell/> }
     <div class="board">
       <div class="shore">

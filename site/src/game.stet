@@ -1,4 +1,5 @@
 // The page's state. Each change goes through a method of Summer, which keeps the rules.
+import storage
 import widgets/toasts
 import ./rules/crabs { Crab }
 import ./rules/pool { ShellId }
@@ -8,7 +9,15 @@ import ./stage/script { Cue }
 // Everyone's first summer is the same one, so friends can compare their pearls.
 const first_seed = 7
 
-pub var season = Summer(first_seed)
+live save = storage.slot(
+  "summer",
+  Summer(first_seed),
+  from_text: summer.from_save,
+  on.outside_change: end_show(),
+)
+
+pub live season = @save.value
+pub live is_save_unreadable = @save.is_unreadable
 
 pub live outcome = @season.outcome()
 pub live best = @season.best()
@@ -41,14 +50,14 @@ pub fn feed(crab: Crab) {
     toasts.show("That's all three snacks. Undo one to feed someone else.")
   }
 
-  @season.feed(crab)
+  @save.change(it => it.feed(crab))
 }
 
-pub fn take_back_snack(crab: Crab) { @season.take_back_snack(crab) }
-pub fn choose(find: ShellId) { @season.choose(find) }
+pub fn take_back_snack(crab: Crab) { @save.change(it => it.take_back_snack(crab)) }
+pub fn choose(find: ShellId) { @save.change(it => it.choose(find)) }
 
 pub fn bring_home() {
-  if not @season.bring_home() { return }
+  if not @save.change(it => it.bring_home()) { return }
   Window.scroll_into_view("scene")
   if not Window.matches_media("(prefers-reduced-motion: reduce)") { play_show() }
 }
@@ -71,10 +80,10 @@ pub fn end_show() { play_show.stop() }
 
 pub fn start_over() {
   end_show()
-  @season = Summer(Random.below(1_000_000))
+  @save.set(Summer(Random.below(1_000_000)))
   Window.focus("beach")
 }
 
 pub fn turn_tide() {
-  if @season.turn_tide() { Window.focus("beach") }
+  if @save.change(it => it.turn_tide()) { Window.focus("beach") }
 }

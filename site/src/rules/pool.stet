@@ -1,5 +1,6 @@
 // Who lives in which shell. Other files can't write a Pool's fields, and `offer` is the only
 // function here that moves a crab, so its claims cover every move that's ever made.
+import json { Json }
 import ./crabs { Crab }
 import ./opinions { Opinion, opinion_of }
 import ./shells { Shell }
@@ -26,6 +27,8 @@ pub type Pool {
     every j in 0..9 { i == j or @homes[i] != @homes[j] }
   }
   claim every stay in @stays { stay.shell < @shells.size }
+
+pub Pool is Json
 
 // Each crab starts out in the shell at its own position.
 pub fn Pool.new(sizes: [Size; 9], shells: [Shell; 9]) -> Pool {

@@ -1,5 +1,6 @@
 // A whole game. Each visit is planned, then settled by bringing one find home, and then the tide
 // leads to the next. A step that's asked for at the wrong time does nothing.
+import json { Json }
 import random
 import ./crabs { Crab }
 import ./exchange { Exchange }
@@ -32,6 +33,17 @@ pub type Summer {
   claim @snacks.size <= snacks_per_visit
   // One find came home on each earlier visit, and at most one has today.
   claim @log.size == @visit - 1 or (@log.size == @visit and @choice is not none)
+  claim every entry in @log { entry.find < @morning.shells.size }
+
+pub Summer is Json
+
+// Decoding checks the claims on Summer and Pool. This also refuses numbers that no summer reaches,
+// since growing from them could overflow, or use up the shells' names.
+pub fn from_save(text: Str) -> Summer? {
+  saved = try json.try_decode<Summer>(text)
+  is_plausible = saved.morning.sizes.all(size => size < 1000) and saved.morning.shells.size < 60
+  if is_plausible { saved } else { none }
+}
 
 pub fn Summer.new(seed: Int) -> Summer {
   var morning = nature.first_pool(), rng = random.stream(seed, 1)

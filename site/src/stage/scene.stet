@@ -1,4 +1,5 @@
-// The picture of the pool.
+// The picture of the pool. Clicking a crab here is a shortcut for its Feed button, which is what a
+// keyboard or a screen reader uses.
 import ../art/crab_art
 import ../art/scenery
 import ../art/shell_art
@@ -33,6 +34,7 @@ view PlacedShell(pose: ShellPose) {
   live scale = pose.spot.scale
 
   <g
+    role="presentation"
     data-shell={pose.shell.title()}
     on.click={if game.family.resident(pose.id) is some(crab) { game.feed(crab) }}
     transform={on_sand(pose.spot)}
@@ -49,7 +51,12 @@ view PlacedShell(pose: ShellPose) {
 }
 
 view PlacedCrab(pose: CrabPose) {
-  <g data-crab={pose.crab.title} on.click={game.feed(pose.crab)} transform={on_sand(pose.spot)}>
+  <g
+    role="presentation"
+    data-crab={pose.crab.title}
+    on.click={game.feed(pose.crab)}
+    transform={on_sand(pose.spot)}
+  >
     <g transform={raised(pose.spot)}>
       <crab_art.Drawing
         crab={pose.crab}
