@@ -2,6 +2,7 @@
 import widgets/dialog
 import ../game
 import ../rules/summer { visits_per_summer }
+import ./guide { Guide }
 
 action ask_to_start_over() {
   skip if running
@@ -22,6 +23,8 @@ action ask_to_start_over() {
 }
 
 pub view Masthead() {
+  var shows_guide = false
+
   <header>
     <hgroup>
       <h1>"Hand-Me-Down Shells"</h1>
@@ -41,7 +44,9 @@ pub view Masthead() {
     </div>
     <p id="pearls"><span class="pearl"></span>{game.pearls.with_noun("pearl", "pearls")}</p>
     <div class="tools">
+      <button class="ghost" on.click={@shows_guide = true}>"How to play"</button>
       <button class="ghost" on.click={ask_to_start_over()}>"New summer"</button>
     </div>
   </header>
+  if @shows_guide { <Guide on.close={@shows_guide = false}/> }
 }

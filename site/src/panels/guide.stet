@@ -1,0 +1,67 @@
+// The rules, in the player's words.
+import widgets/dialog
+import ../art/shell_art
+import ../rules/opinions { Fit }
+import ../rules/shells { Shell, Species, Tint }
+import ../words
+
+table meaning_of(fit: Fit) -> Str {
+  :bursting => "3 mm or more too small"
+  :tight    => "1 or 2 mm too small"
+  :snug     => "0 to 3 mm to spare"
+  :roomy    => "4 to 6 mm to spare"
+  :huge     => "7 mm or more to spare"
+}
+
+pub view Guide(on.close) {
+  <dialog.Dialog class="guide" aria-labelledby="guide-title" on.close={on.close()}>
+    <header>
+      <h2 id="guide-title">"How the pool works"</h2>
+      <button on.click={on.close()}>"Close"</button>
+    </header>
+    <ol>
+      <li>
+        <strong>"Pick a find. "</strong>
+        "The largest crab that prefers it moves in, or the elder if two are the same size. Then its old shell is offered in the same way, until there's one that nobody wants."
+      </li>
+      <li>
+        <strong>"Mend the chain with up to three snacks. "</strong>
+        "Each adds 1 mm, which can make a contented crab cramped, get a small one into a big shell, or move it up the line."
+      </li>
+      <li>
+        <strong>"Bring it home. "</strong>
+        "You earn a pearl for each crab that moves, and one for each that ends up with room. Then the tide turns, and everyone grows 2 or 3 mm."
+      </li>
+    </ol>
+    <h3>"What a crab prefers"</h3>
+    <p>
+      "A crab moves only into a snug or roomy shell, and only for more hearts than it has at home. Up to six hearts come from the fit."
+    </p>
+    <ul class="fits">
+      for fit in Fit.all {
+        <li class.comfy={fit.is_comfy}>
+          <span><b class="hearts">"♥{fit.hearts}"</b>" {fit.label} "</span>
+          <small>{meaning_of(fit)}</small>
+        </li>
+      }
+    </ul>
+    <p>
+      "The rest come from the shell's weight, opening and shape. Each that the crab likes is worth one heart, and the one in "
+      <b>"bold"</b>
+      " beside its name is worth two."
+    </p>
+    <ul class="species">
+      for species in Species.all { <Specimen species={species}/> }
+    </ul>
+  </dialog.Dialog>
+}
+
+view Specimen(species: Species) {
+  live tint = Tint.all[Int(species) % Tint.all.size]
+
+  <li>
+    <shell_art.Portrait shell={Shell { species, tint: @tint, size: 30 }}/>
+    {species.title}
+    <small>{words.features(species)}</small>
+  </li>
+}

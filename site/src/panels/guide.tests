@@ -1,0 +1,10 @@
+import test_tabs { open_tab }
+import ../helpers { text }
+
+test "the guide gives the hearts for each fit, and Escape closes it" with test_tabs {
+  tab = open_tab("/")
+  tab.click("How to play")
+  expect text(tab, ".fits .comfy") == "♥6 snug 0 to 3 mm to spare | ♥4 roomy 4 to 6 mm to spare"
+  tab.press("escape")
+  expect text(tab, ".fits .comfy") == ""
+}
