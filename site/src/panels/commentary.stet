@@ -1,6 +1,7 @@
 // The words that go with the show.
 import ../game
 import ../rules/exchange { Exchange }
+import ../sound
 import ../stage/script { Act, Cue }
 import ../words
 import ./chain { Chain }
@@ -28,12 +29,20 @@ fn caption(act: Act, outcome: Exchange) -> Text {
 }
 
 pub view Commentary(outcome: Exchange, cue: Cue) {
+  live landed = cue.landings(outcome.moves.size)
+
+  task chime {
+    restart on @landed
+
+    if @landed > 0 { sound.plink(@landed) }
+  }
+
   <section class="panel commentary" aria-label="The exchange">
     <header>
       <h2 id="caption" aria-live="polite">{caption(cue.act, outcome)}</h2>
       <button autofocus on.click={game.end_show()}>"Skip"</button>
     </header>
-    <Chain outcome={outcome} landed={cue.landings(outcome.moves.size)}/>
+    <Chain outcome={outcome} landed={@landed}/>
     <p><strong>"Field note. "</strong>{field_notes[(game.season.visit - 1) % field_notes.size]}</p>
   </section>
 }

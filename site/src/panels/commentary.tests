@@ -48,3 +48,11 @@ test "someone who asks for less motion goes straight to the result" {
   tab.click("Bring it home")
   expect text(tab, "#result-title") == "A chain of 6!"
 }
+
+test "the sound is off until it's asked for, and the show plays through with it on" {
+  tab = start_show("Sky Miter")
+  expect tab.attribute("Sound", "aria-pressed") == "false"
+  tab.click("Sound")
+  wait(14s)
+  expect tab.attribute("Sound", "aria-pressed") == "true" and text(tab, "#pearls") == "13 pearls"
+}

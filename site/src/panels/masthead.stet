@@ -1,7 +1,9 @@
 // The title, and how the summer is going.
+import icons { Icon }
 import widgets/dialog
 import ../game
 import ../rules/summer { visits_per_summer }
+import ../sound
 import ./guide { Guide }
 
 action ask_to_start_over() {
@@ -46,6 +48,14 @@ pub view Masthead() {
     <div class="tools">
       <button class="ghost" on.click={@shows_guide = true}>"How to play"</button>
       <button class="ghost" on.click={ask_to_start_over()}>"New summer"</button>
+      <button
+        class="ghost icon"
+        aria-label="Sound"
+        aria-pressed={sound.is_on}
+        on.click={sound.toggle()}
+      >
+        <Icon name={if sound.is_on { icons.volume_2 } else { icons.volume_x }}/>
+      </button>
     </div>
   </header>
   if @shows_guide { <Guide on.close={@shows_guide = false}/> }
