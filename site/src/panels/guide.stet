@@ -30,7 +30,7 @@ pub view Guide(on.close) {
       </li>
       <li>
         <strong>"Bring it home. "</strong>
-        "You earn a pearl for each crab that moves, and one for each that ends up with room. Then the tide turns, and everyone grows 2 or 3 mm."
+        "You earn a pearl for each crab that moves, and one for each that ends up with room. Then the tide turns, and everyone grows 2 or 3 mm, or 1 mm if they're bursting."
       </li>
     </ol>
     <h3>"What a crab prefers"</h3>

@@ -62,13 +62,15 @@ fn returning_shell(pool: Pool) -> ShellId? {
   wanted.max_by(shell => pool.tenants(shell).size)
 }
 
-// Between two visits, each crab grows by 2 or 3 mm. Returns how much each of them grew.
+// Between two visits, each crab grows by 2 or 3 mm. One that's bursting grows by just 1, which lets
+// a player catch up after a bad visit. Returns how much each of them grew.
 pub fn grow_family(edit pool: Pool, edit rng: Rng) -> [Size; 9] {
   claim pool.homes == old pool.homes and pool.stays == old pool.stays
 
   var spurts: [Size; 9] = [0; 9]
   for crab in Crab.all {
-    spurts[Int(crab)] = rng.between(2, 3)
+    is_stunted = pool.opinion_of_home(crab).fit == :bursting
+    spurts[Int(crab)] = if is_stunted { 1 } else { rng.between(2, 3) }
     pool.grow(crab, spurts[Int(crab)])
   }
 

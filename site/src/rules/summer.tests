@@ -34,7 +34,9 @@ test "any summer lasts twelve visits, and none of them beats its best" (
     evening = summer.pool()
     if not summer.turn_tide() { continue }
     for i, spurt in summer.spurts {
-      expect 2 <= spurt <= 3 and summer.morning.sizes[i] == evening.sizes[i] + spurt
+      was_bursting = evening.sizes[i] >= evening.shells[evening.homes[i]].size + 3
+      expect if was_bursting { spurt == 1 } else { 2 <= spurt <= 3 }
+      expect summer.morning.sizes[i] == evening.sizes[i] + spurt
     }
   }
 
