@@ -42,3 +42,5 @@ button.primary { min-height: 2.75rem; padding-inline: 1.25rem; font-size: 1rem; 
 }
 .hearts { color: #c22f57; }
 [role="tab"] { font: 700 1.15rem var(--font-heading); }
+[role="tabpanel"] { padding-top: 0.75rem; }
+tr { --row-background: var(--panel); }

@@ -1,4 +1,4 @@
-import test_tabs { css, open_tab }
+import test_tabs { css, open_tab, wait }
 import ./helpers { bring_home, text }
 
 with test_tabs
@@ -46,4 +46,35 @@ test "the tide brings the next visit, with nothing chosen" {
   tab.press("enter")
   expect text(tab, "#visit, #pearls") == "Visit 2 of 12 | 13 pearls"
   expect tab.is_disabled("Bring it home") and tab.is_focused(css("#beach"))
+}
+
+test "on a phone the page fits, the forecast shows while feeding, and the show is in view" {
+  set_time_limit(120s)
+  tab = open_tab("/")
+  tab.resize(360, 700)
+  tab.click("Indigo Bubble")
+  expect text(tab, "#tally") == "Forecast: 17 of 18 possible pearls"
+  tab.click("Feed Fitz")
+  expect text(tab, "#tally") == "Forecast: 18 of 18 possible pearls"
+  expect 0.0 < tab.bounding_box(css("#tally")).y < 680.0
+  expect not tab.overflows_horizontally(css("html"))
+  tab.click("Bring it home")
+  wait(500ms)
+  expect -1.0 <= tab.bounding_box(css("#scene")).y < 500.0
+}
+
+test "a double click on Bring it home neither skips the show nor pays twice" {
+  tab = open_tab("/")
+  tab.click("Sky Miter")
+  tab.double_click("Bring it home")
+  tab.click("Skip")
+  expect text(tab, "#visit, #pearls") == "Visit 1 of 12 | 13 pearls"
+}
+
+test "random clicking never breaks the page" {
+  set_time_limit(120s)
+  tab = open_tab("/")
+  tab.set_frame_rate(4)
+  tab.run_random_steps(120)
+  expect tab.count(css("[data-crab]")) == 9
 }

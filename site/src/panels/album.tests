@@ -18,3 +18,18 @@ test "each shell lists its tenants, and finds that stayed on the beach aren't ke
     == ["Sky Moon Snail", "Lemon Wentletrap", "Violet Star Shell", "Indigo Whelk", "Rose Conch"]
   expect titles[5..] == ["Jade Turban", "Coral Miter", "Amber Crown", "Amber Bubble", "Sky Miter"]
 }
+
+test "a shell that washes back up keeps its tenants, and gains another" {
+  tab = open_tab("/")
+  while tab.count(css(".find")) < 4 {
+    bring_home(tab, css(".find:first-child input"))
+    tab.click("Let the tide turn")
+  }
+
+  title = text(tab, ".find:last-child strong")
+  id = tab.attribute(css("article", showing: title), "id") else panic("it isn't in the album")
+  expect text(tab, ".find em, #{id} .whereabouts") == "Washed back up | Washed back up"
+  tenants = text(tab, "#{id} li")
+  bring_home(tab, css(".find:last-child input"))
+  expect text(tab, "#{id} li").starts_with("{tenants} | {text(tab, ".chain li:first-child")} since")
+}

@@ -3,25 +3,30 @@
 
 .find {
   position: relative;
-  display: flex;
+  display: grid;
+  grid-template-columns: auto auto;
   align-items: center;
-  gap: 0.5rem;
-  padding: 0.5rem;
+  justify-content: center;
+  gap: 0 0.4rem;
+  padding: 0.45rem 0.4rem 0.35rem;
   border: 2px solid transparent;
   border-radius: var(--radius);
   background: #f7ebcf;
   font-weight: 400;
+  font-size: 0.875rem;
   line-height: 1.3;
-  --portrait: 4.6rem;
+  --portrait: 4rem;
 }
 
-.finds:has(> :nth-child(4)) .find { --portrait: 3.4rem; }
 .find:hover { border-color: #d9c391; }
 .find:has(:checked) { border-color: var(--sea); background: var(--shallows); }
 .find:has(:focus-visible) { outline: 2px solid var(--sea); outline-offset: 2px; }
 .find input { position: absolute; inset: 0; width: 100%; height: 100%; margin: 0; opacity: 0; cursor: pointer; }
 .find > span { display: grid; }
-.find small { color: var(--faded); }
+
+/* The look would put everything in a radio button's label in its second column. */
+.find > :global(*) { grid-area: auto; }
+.find > small { grid-column: 1 / -1; color: var(--faded); font-size: 0.8rem; text-align: center; }
 
 .find em {
   position: absolute;

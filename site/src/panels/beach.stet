@@ -65,16 +65,16 @@ view Find(id: ShellId) {
       type="radio"
       name="find"
       aria-label={@shell.title()}
-      aria-describedby="find-{id}"
+      aria-describedby="size-{id} features-{id}"
       checked={game.season.choice == id}
       on.change={game.choose(id)}
     />
     <shell_art.Portrait shell={@shell}/>
-    <span id="find-{id}">
+    <span>
       <strong>{@shell.title()}</strong>
-      <span>"{@shell.size} mm"</span>
-      <small>{words.features(@shell.species)}</small>
+      <span id="size-{id}">"{@shell.size} mm"</span>
     </span>
+    <small id="features-{id}">{words.features(@shell.species)}</small>
     if not game.family.tenants(id).is_empty() { <em>"Washed back up"</em> }
   </label>
 }

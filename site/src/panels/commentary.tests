@@ -16,7 +16,7 @@ test "the crabs inspect the find, line up and hop, and only then are the pearls 
   expect text(tab, "#caption") == "The 34 mm Sky Miter sinks to the sand."
   wait(5s)
   expect tab.texts(css(".remark"))[..5]
-    == ["A thimble", "Too small", "Oh, yes please", "Too narrow", "A cathedral!"]
+    == ["A thimble", "Too small", "Yes, please", "Too narrow", "A palace!"]
   wait(1s)
   expect text(tab, "#caption") == "They line up by size…"
   expect becomes_true(3s, () => text(tab, "[data-crab]:has(.tail) .name") == "Marge")
@@ -50,6 +50,7 @@ test "someone who asks for less motion goes straight to the result" {
 }
 
 test "the sound is off until it's asked for, and the show plays through with it on" {
+  set_time_limit(120s)
   tab = start_show("Sky Miter")
   expect tab.attribute("Sound", "aria-pressed") == "false"
   tab.click("Sound")

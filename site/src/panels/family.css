@@ -4,7 +4,7 @@
 .snack { display: flex; color: #e2603c; font-size: 1.1rem; }
 .eaten { color: var(--rule); }
 
-ol { display: grid; flex: 1; grid-auto-rows: 1fr; margin: 0; padding: 0; }
+ol { display: grid; flex: 1; margin: 0; padding: 0; }
 
 li {
   display: grid;
@@ -37,3 +37,16 @@ li {
 .feed:enabled:hover { border-color: var(--coral); }
 .fed { background: var(--coral); color: white; opacity: 1; }
 .undo { grid-area: undo; justify-content: center; min-height: 0; margin-top: -0.5rem; padding-top: 0.5rem; font-size: 0.74rem; line-height: 1.2; text-align: center; }
+
+#tally { position: sticky; bottom: 0.5rem; align-self: center; margin-bottom: 0.5rem; padding: 0.3rem 0.8rem; border-radius: 1rem; background: var(--ink); color: white; font-size: 0.8rem; pointer-events: none; }
+
+@media (width >= 64rem) {
+  #tally { display: none; }
+}
+
+@media (width < 30rem) {
+  .family { padding-inline: 0.6rem; }
+  .who { font-size: 0.82rem; }
+  .likes { font-size: 0.7rem; }
+  .species { display: none; }
+}

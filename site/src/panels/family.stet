@@ -22,6 +22,12 @@ pub view Family() {
     <ol>
       for crab in game.season.morning.line_up() { <Member crab={crab}/> }
     </ol>
+    // On a narrow screen, the forecast on the beach is out of sight while the crabs are being fed.
+    if not game.season.is_settled() and game.outcome is some(outcome) {
+      <p id="tally">
+        "Forecast: {plans.score_of(outcome).pearls()} of {game.best.pearls} possible pearls"
+      </p>
+    }
   </section>
 }
 
@@ -35,6 +41,7 @@ view SnackTin(left: Int) {
 }
 
 view Member(crab: Crab) {
+  // The row takes the focus when its Undo button goes.
   <li id="member-{crab.name}" tabindex="-1">
     <span class="face">
       <crab_art.Portrait crab={crab} fit={game.family.opinion_of_home(crab).fit}/>
@@ -86,7 +93,7 @@ view Home(crab: Crab, id: ShellId) {
         <b class="hearts">"♥{@opinion.hearts}"</b>" "<span class="fit">{@opinion.fit.label}</span>
       </span>
       " "
-      <small>"{@shell.size} mm {@shell.species.title}"</small>
+      <small>"{@shell.size} mm "<span class="species">{@shell.species.title}</span></small>
     </span>
   </div>
 }

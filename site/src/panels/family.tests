@@ -44,3 +44,10 @@ test "feeding ends when the find comes home, and starts afresh after the tide" {
   expect text(tab, "#snacks") == "3 snacks left"
   expect text(tab, "[data-crab=Pip] .gain, #member-pip .size") is "+2 mm | 17 mm" | "+3 mm | 18 mm"
 }
+
+test "a tooltip adds up a crab's hearts" {
+  tab = open_tab("/")
+  tab.hover(css("#member-otis .home"))
+  test_tabs.wait(1s)
+  expect tab.is_visible("Lemon Wentletrap: snug 6 + light 1 + round 2")
+}

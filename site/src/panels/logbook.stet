@@ -31,9 +31,11 @@ pub view Logbook() {
   ]
   live table = data_table.table(@rows, row => "{row.visit}", @columns)
 
-  <data_table.Table
-    table={@table}
-    label="Visits"
-    empty="Bring a shell home, and the visit will be written up here."
-  />
+  <div class="panel">
+    <data_table.Table
+      table={@table}
+      label="Visits"
+      empty="Bring a shell home, and the visit will be written up here."
+    />
+  </div>
 }

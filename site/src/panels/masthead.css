@@ -4,7 +4,7 @@ h1 { font-size: clamp(1.6rem, 4vw, 2rem); line-height: 1.1; }
 hgroup p { margin: 0; color: var(--faded); }
 #visit { font-size: 0.85rem; font-weight: 600; }
 #pearls { display: flex; align-items: center; gap: 0.4rem; font-size: 1.15rem; font-weight: 700; }
-.tools { display: flex; }
+.tools { display: flex; margin-inline-start: -0.75rem; }
 
 .days { display: flex; gap: 3px; }
 .days span { width: 9px; height: 9px; border-radius: 50%; background: var(--rule); }

@@ -28,7 +28,7 @@ pub data CrabPose {
 pub data ShellPose { id: ShellId, shell: Shell, spot: Spot }
 pub data Tableau { crabs: List<CrabPose> = [], shells: List<ShellPose> = [] }
 
-// These are far enough apart that no two crabs overlap, even at the end of the summer.
+// Each crab keeps to its own patch of sand, so it's easy to find whatever shell it's in.
 pub table haunt_of(crab: Crab) -> Spot {
   :duchess => Spot { x: 480.0, y: 452.0 }
   :barnaby => Spot { x: 764.0, y: 300.0 }

@@ -8,7 +8,7 @@ text { text-anchor: middle; font-weight: 700; }
 
 @media (width < 40rem) {
   .name { font-size: 26px; }
-  .remark { transform: scale(1.3); }
+  .remark { transform: scale(1.15); }
 }
 
 .hungry :is([data-crab], [data-shell]) { cursor: pointer; }

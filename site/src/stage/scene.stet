@@ -92,7 +92,7 @@ view Growth(pose: CrabPose) {
 }
 
 view Remark(text: Str, speaker: Spot) {
-  live width = 20.0 + 9.5 * F64(text.char_count())
+  live width = 20.0 + 8.8 * F64(text.char_count())
 
   <g
     transform={on_sand(Spot {

@@ -8,9 +8,9 @@ data Voice { keen: Literal, too_big: Literal, too_small: Literal }
 table voice_of(crab: Crab) -> Voice {
   :duchess => Voice { keen: "Mine, dears", too_big: "Vulgarly big", too_small: "A thimble" }
   :barnaby => Voice { keen: "I'll have it", too_big: "A barn", too_small: "Too small" }
-  :marge   => Voice { keen: "Oh, yes please", too_big: "Too drafty", too_small: "Too poky" }
+  :marge   => Voice { keen: "Yes, please", too_big: "Too drafty", too_small: "Too poky" }
   :otis    => Voice { keen: "Ooh, nice", too_big: "It echoes", too_small: "Tiny, man" }
-  :clem    => Voice { keen: "I adore it!", too_big: "A cathedral!", too_small: "A doll's house" }
+  :clem    => Voice { keen: "I adore it!", too_big: "A palace!", too_small: "Doll-sized" }
   :fitz    => Voice { keen: "Dibs!", too_big: "Way too big", too_small: "Way too small" }
   :juno    => Voice { keen: "I want it", too_big: "Unliftable", too_small: "Won't fit" }
   :wren    => Voice { keen: "Um, may I?", too_big: "I'd get lost", too_small: "A bit small?" }
