@@ -115,6 +115,19 @@ pub fn Pool.offer(edit self, vacancy: ShellId, visit: Size) -> Move? {
       and @stays == old @stays + [Stay { crab: move.crab, shell: vacancy, visit }]
   }
 
+  // These two don't lean on `beats` or `outranks`, so a slip in either can't hide behind the above.
+  claim if result is some(move) {
+    @opinion(move.crab, vacancy).hearts > @opinion(move.crab, move.from).hearts
+      and @size_of(move.crab) <= @shells[vacancy].size <= @size_of(move.crab) + 6
+  }
+
+  claim every rival: Crab {
+    offered = @opinion(rival, vacancy)
+    if offered.fit.is_comfy and offered.hearts > (old self).opinion_of_home(rival).hearts {
+      result is some(move) and @size_of(move.crab) >= @size_of(rival)
+    }
+  }
+
   crab = try @first_taker(vacancy)
   from = @home_of(crab)
   @homes[Int(crab)] = vacancy
