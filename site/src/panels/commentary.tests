@@ -21,7 +21,9 @@ test "the crabs inspect the find, line up and hop, and only then are the pearls 
   expect text(tab, "#caption") == "They line up by size…"
   expect becomes_true(3s, () => text(tab, "[data-crab]:has(.tail) .name") == "Marge")
   expect text(tab, "#pearls, #caption, .chain li:not(.pending)") == "0 pearls | Marge goes first!"
-  wait(6s)
+  wait(3s)
+  expect text(tab, "#caption") == "The Amber Bubble drifts away."
+  wait(3s)
   expect text(tab, "#pearls, #result-title") == "13 pearls | A chain of 6!"
   expect shell_drawn_on(tab, "Marge") == "Sky Miter"
   expect shell_drawn_on(tab, "Otis") == "Sky Moon Snail"

@@ -14,3 +14,15 @@ test "a castoff washes back up only if somebody wants it" {
   expect wash_up(edit cramped, edit rng) == [10, 11, 12, 0]
   expect wash_up(edit content, edit rng) == [10, 11, 12]
 }
+
+test "of two wanted castoffs, the one with more tenants washes back up" {
+  var pool = outgrown_pool(), rng = random.new(1)
+  _ = pool.offer(pool.add_shell(shell(90)), 1)
+  _ = pool.offer(pool.add_shell(shell(30)), 1)
+
+  // Wren takes Juno's old shell and leaves it again, and then Pip grows into it.
+  _ = pool.offer(6, 1)
+  _ = pool.offer(pool.add_shell(shell(20, species: :auger)), 2)
+  pool.grow(:pip, 9)
+  expect pool.wants(:barnaby, 0) and wash_up(edit pool, edit rng).last() == 6
+}
