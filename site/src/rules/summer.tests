@@ -45,3 +45,23 @@ test "any summer lasts twelve visits, and none of them beats its best" (
   expect Set.of(pool.shells.map(shell => shell.title())).size == 9 + 3 * 12
   for crab in Crab.all { expect pool.tenants(pool.home_of(crab)).last()?.crab == crab }
 }
+
+// A whole summer, as the page's first release saved it.
+const old_save: [u8] = embed "golden/first_release.json"
+
+test "a summer that the first release saved is still read" {
+  summer = from_save(old_save.utf8_lossy()) else panic("it was refused")
+  expect summer.is_over() and json.encode(summer) == old_save.utf8_lossy().trim()
+}
+
+test "a summer's save reads back at every point" (seed: Int, turns: [Turn; 12]) {
+  var summer = Summer(seed)
+  for turn in turns {
+    expect from_save(json.encode(summer)) == summer
+    for crab in turn.snacks { summer.feed(crab) }
+    summer.choose(summer.finds[turn.pick % summer.finds.size])
+    expect from_save(json.encode(summer)) == summer
+    expect summer.bring_home() and from_save(json.encode(summer)) == summer
+    _ = summer.turn_tide()
+  }
+}
