@@ -43,12 +43,13 @@ test "a tab that hasn't heard of another's find can't bring home a second" {
   expect text(tab, "#pearls, #result-title") == "13 pearls | A chain of 6!"
 }
 
-test "a save with a shared shell, a homeless crab or an absurd size is refused" {
+test "a save that no summer could have written is refused" {
   tab = open_tab("/")
   tab.click("Feed Duchess")
   (sound_part, damage) = each(
     (`"homes":[0,`, `"homes":[1,`),
     (`"homes":[0,`, `"homes":[99,`),
+    (`"stays":[{"crab":"duchess"`, `"stays":[{"crab":"pip"`),
     (`"sizes":[38,`, `"sizes":[72057594037927936,`),
   )
   stored = tab.stored(:local, "summer") else panic("nothing was saved")

@@ -27,8 +27,23 @@ pub type Pool {
     every j in 0..9 { i == j or @homes[i] != @homes[j] }
   }
   claim every stay in @stays { stay.shell < @shells.size }
+  // The record of tenants begins with each crab's first home, and ends where it lives now.
+  claim @stays.size >= 9 and every crab in Crab.all {
+    @stays[Int(crab)] == Stay { crab, shell: Int(crab), visit: 0 }
+  }
+  claim every crab in Crab.all { home_on_record(@stays, crab) == @homes[Int(crab)] }
+  // No shell has ever held two crabs: each was empty when its next tenant arrived.
+  // allow(slow-guard): a whole summer has about a hundred stays.
+  claim every i in 0..@stays.size {
+    every crab in Crab.all { home_on_record(@stays[..i], crab) != @stays[i].shell }
+  }
 
 pub Pool is Json
+
+// The shell that a crab moved into last.
+pub fn home_on_record(stays: [Stay], crab: Crab) -> ShellId? {
+  stays.last_where(stay => stay.crab == crab)?.shell
+}
 
 // Each crab starts out in the shell at its own position.
 pub fn Pool.new(sizes: [Size; 9], shells: [Shell; 9]) -> Pool {
@@ -44,12 +59,34 @@ pub fn Pool.is_vacant(self, shell: ShellId) -> Bool {
 }
 
 pub fn Pool.resident(self, shell: ShellId) -> Crab? {
+  claim every crab: Crab { (result == crab) == (@home_of(crab) == shell) }
+
   Crab.all.first_where(crab => @home_of(crab) == shell)
 }
 
 // Everyone who has lived in a shell, from the first to the latest.
 pub fn Pool.tenants(self, shell: ShellId) -> List<Stay> {
+  claim if @resident(shell) is some(crab) { result.last()?.crab == crab }
+
+  prove every crab: Crab { nobody_came_after(self, crab) } by { stayed_put(self, crab) }
   @stays.filter(stay => stay.shell == shell)
+}
+
+// A crab's latest stay is also the latest in its shell.
+pub spec fn nobody_came_after(pool: Pool, crab: Crab) -> Bool {
+  latest = pool.stays.find_last_where(stay => stay.crab == crab) else return false
+  pool.stays[latest].shell == pool.home_of(crab)
+    and every i in latest + 1..pool.stays.size { pool.stays[i].shell != pool.home_of(crab) }
+}
+
+pub proof fn stayed_put(pool: Pool, crab: Crab) {
+  claim nobody_came_after(pool, crab)
+
+  if pool.stays.find_last_where(stay => stay.crab == crab) is some(latest) {
+    prove every i in latest + 1..pool.stays.size {
+      home_on_record(pool.stays[..i], crab) == pool.home_of(crab)
+    }
+  }
 }
 
 pub fn Pool.opinion(self, crab: Crab, shell: ShellId) -> Opinion {

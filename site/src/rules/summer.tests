@@ -65,3 +65,19 @@ test "a summer's save reads back at every point" (seed: Int, turns: [Turn; 12]) 
     _ = summer.turn_tide()
   }
 }
+
+fn is_refused_with(sound_part: Str, damage: Str) -> Bool {
+  text = old_save.utf8_lossy()
+  text.contains(sound_part) and from_save(text.replace(sound_part, damage)) is none
+}
+
+const last_stay = `{"crab":"pip","shell":12,"visit":11}`
+
+test "a save whose tenants disagree with its homes is refused" {
+  // Duchess left this shell long ago, so nobody's present home gives the damage away.
+  expect is_refused_with(`"stays":[{"crab":"duchess"`, `"stays":[{"crab":"pip"`)
+  expect is_refused_with(",{last_stay}", "")
+
+  // Pip drops in on Wren, on the way to the right home.
+  expect is_refused_with(last_stay, `{"crab":"pip","shell":18,"visit":11},` + last_stay)
+}
