@@ -24,6 +24,8 @@ pub fn first_pool() -> Pool {
 // A new shell that the crab could live in. No two shells in a pool have the same name, and a summer
 // uses fewer than half of the names that there are.
 fn new_shell(pool: Pool, crab: Crab, edit rng: Rng) -> Shell {
+  claim pool.size_of(crab) <= result.size <= pool.size_of(crab) + 3
+
   size = pool.size_of(crab) + rng.between(0, 3)
   var unused = List<Shell>()
   for species in Species.all {
@@ -40,7 +42,14 @@ fn new_shell(pool: Pool, crab: Crab, edit rng: Rng) -> Shell {
 // and one for any of the first five.
 pub fn wash_up(edit pool: Pool, edit rng: Rng) -> List<ShellId> {
   claim pool.homes == old pool.homes and pool.stays == old pool.stays
-  claim result.size >= 3 and every find in result { pool.is_vacant(find) }
+  claim 3 <= result.size <= 4 and every find in result { pool.is_vacant(find) }
+
+  // The shells that were here stay as they were. Three finds are new, and any fourth is a castoff
+  // that somebody wants.
+  spec known = old pool.shells.size
+  claim pool.shells.size == known + 3 and pool.shells[..known] == old pool.shells
+  claim every i in 0..3 { result[i] == known + i }
+  claim if result.get(3) is some(shell) { is_wanted_castoff(old pool, shell) }
 
   line = pool.line_up()
   old_friend = returning_shell(pool)
@@ -55,17 +64,28 @@ pub fn wash_up(edit pool: Pool, edit rng: Rng) -> List<ShellId> {
 
 // The tide brings back the family's most lived-in castoff, if it's one that somebody wants.
 fn returning_shell(pool: Pool) -> ShellId? {
-  claim if result is some(shell) { pool.is_vacant(shell) }
+  claim if result is some(shell) { is_wanted_castoff(pool, shell) }
 
   castoffs = pool.stays.map(stay => stay.shell).filter(shell => pool.is_vacant(shell))
   wanted = castoffs.filter(shell => Crab.all.any(crab => pool.wants(crab, shell)))
   wanted.max_by(shell => pool.tenants(shell).size)
 }
 
+spec fn is_wanted_castoff(pool: Pool, shell: ShellId) -> Bool {
+  pool.is_vacant(shell)
+    and pool.stays.any(stay => stay.shell == shell)
+    and any crab: Crab { pool.wants(crab, shell) }
+}
+
 // Between two visits, each crab grows by 2 or 3 mm. One that's bursting grows by just 1, which lets
 // a player catch up after a bad visit. Returns how much each of them grew.
 pub fn grow_family(edit pool: Pool, edit rng: Rng) -> [Size; 9] {
   claim pool.homes == old pool.homes and pool.stays == old pool.stays
+  claim pool.shells == old pool.shells
+  claim every crab: Crab {
+    spurt = result[Int(crab)]
+    is_spurt(old pool, crab, spurt) and pool.size_of(crab) == (old pool).size_of(crab) + spurt
+  }
 
   var spurts: [Size; 9] = [0; 9]
   for crab in Crab.all {
@@ -75,4 +95,10 @@ pub fn grow_family(edit pool: Pool, edit rng: Rng) -> [Size; 9] {
   }
 
   spurts
+}
+
+// Whether the crab may grow by this much before the next visit.
+pub spec fn is_spurt(pool: Pool, crab: Crab, millimeters: Int) -> Bool {
+  is_bursting = pool.size_of(crab) >= pool.shells[pool.home_of(crab)].size + 3
+  if is_bursting { millimeters == 1 } else { 2 <= millimeters <= 3 }
 }

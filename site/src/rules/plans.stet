@@ -23,6 +23,9 @@ pub fn score_of(outcome: Exchange) -> Score {
 // Each snack adds a millimeter.
 pub fn after_snacks(pool: Pool, snacks: [Crab]) -> Pool {
   claim result.homes == pool.homes and result.shells == pool.shells and result.stays == pool.stays
+  claim every crab: Crab {
+    result.size_of(crab) == pool.size_of(crab) + snacks.count(eater => eater == crab)
+  }
 
   var fed = pool
   for crab in snacks { fed.grow(crab, 1) }

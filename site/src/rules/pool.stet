@@ -174,6 +174,9 @@ pub fn Pool.offer(edit self, vacancy: ShellId, visit: Size) -> Move? {
 
 pub fn Pool.grow(edit self, crab: Crab, millimeters: Size) {
   claim identical(self, Pool { ..old self, sizes: @sizes })
+  claim every other: Crab {
+    @size_of(other) == (old self).size_of(other) + if other == crab { millimeters } else { 0 }
+  }
 
   @sizes[Int(crab)] += millimeters
 }

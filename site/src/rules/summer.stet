@@ -112,6 +112,17 @@ pub fn Summer.turn_tide(edit self) -> Bool {
     @morning.homes == evening.homes and @morning.stays == evening.stays
   }
 
+  // It brings three new shells and alters none, and each crab grows by the spurt that's shown.
+  claim if result and (old self).pool() returns evening {
+    @morning.shells.size == evening.shells.size + 3
+      and @morning.shells[..evening.shells.size] == evening.shells
+      and every crab: Crab {
+        spurt = @spurts[Int(crab)]
+        nature.is_spurt(evening, crab, spurt)
+          and @morning.size_of(crab) == evening.size_of(crab) + spurt
+      }
+  }
+
   if not @is_settled() or @is_over() { return false }
   var morning = @pool(), rng = random.stream(@seed, @visit + 1)
   spurts = nature.grow_family(edit morning, edit rng)
