@@ -97,7 +97,7 @@ spec fn hearts_to_gain(pool: Pool, crab: Crab) -> Int {
   max_hearts - pool.opinion_of_home(crab).hearts
 }
 
-spec fn stay_after(move: Move, visit: Size) -> Stay {
+pub spec fn stay_after(move: Move, visit: Size) -> Stay {
   Stay { crab: move.crab, shell: move.to, visit }
 }
 

@@ -34,8 +34,16 @@ pub type Summer {
   // One find came home on each earlier visit, and at most one has today.
   claim @log.size == @visit - 1 or (@log.size == @visit and @choice is not none)
   claim every entry in @log { entry.find < @morning.shells.size }
+  // No step rewrites the log, a tenant or a shell, including any step that's added later.
+  claim every method { keeps_the_past(old self, self) }
 
 pub Summer is Json
+
+spec fn keeps_the_past(was: Summer, now: Summer) -> Bool {
+  now.log.starts_with(was.log)
+    and now.morning.stays.starts_with(was.morning.stays)
+    and now.morning.shells.starts_with(was.morning.shells)
+}
 
 // Decoding checks the claims on Summer and Pool. This also refuses numbers that no summer reaches,
 // since growing from them could overflow, or use up the shells' names.
@@ -57,12 +65,45 @@ pub fn Summer.snacks_left(self) -> Int { snacks_per_visit - @snacks.size }
 
 // The exchange that the chosen find would start, or did start once the visit is settled.
 pub fn Summer.outcome(self) -> Exchange? {
+  claim result?.find == @choice
+  claim if result is some(outcome) {
+    is_as_fed(self, outcome.before)
+      and outcome.after.stays
+        == @morning.stays + outcome.moves.map(move => exchange.stay_after(move, @visit))
+  }
+
   Plan { snacks: @snacks, find: try @choice }.outcome(@morning, @visit)
 }
 
-pub fn Summer.fed_pool(self) -> Pool { plans.after_snacks(@morning, @snacks) }
+pub fn Summer.fed_pool(self) -> Pool {
+  claim is_as_fed(self, result)
+
+  plans.after_snacks(@morning, @snacks)
+}
+
+// The pool is this morning's, apart from a millimeter for each snack.
+spec fn is_as_fed(summer: Summer, pool: Pool) -> Bool {
+  pool.shells == summer.morning.shells
+    and pool.homes == summer.morning.homes
+    and pool.stays == summer.morning.stays
+    and every crab: Crab {
+      pool.size_of(crab)
+        == summer.morning.size_of(crab) + summer.snacks.count(eater => eater == crab)
+    }
+}
 
 pub fn Summer.pool(self) -> Pool {
+  // Nobody moves until the find is home, and then only as its exchange says.
+  claim if not @is_settled() { is_as_fed(self, result) }
+  claim if @is_settled() and @outcome() returns outcome { outcome?.after == result }
+
+  // Whatever the player has done today, no crab is in a shell that it likes less than this
+  // morning's.
+  claim every crab: Crab {
+    result.home_of(crab) == @morning.home_of(crab)
+      or result.opinion_of_home(crab).hearts > result.opinion(crab, @morning.home_of(crab)).hearts
+  }
+
   if @is_settled() and @outcome() is some(outcome) { outcome.after } else { @fed_pool() }
 }
 
@@ -73,6 +114,9 @@ pub fn Summer.best(self) -> Best {
 pub fn Summer.feed(edit self, crab: Crab) {
   claim identical(self, Summer { ..old self, snacks: @snacks })
   claim if @is_settled() { identical(self, old self) }
+  claim if not @is_settled() {
+    @snacks == if old @snacks.size < 3 { old @snacks + [crab] } else { old @snacks }
+  }
 
   if not @is_settled() and @snacks_left() > 0 { @snacks.push(crab) }
 }
@@ -80,6 +124,11 @@ pub fn Summer.feed(edit self, crab: Crab) {
 pub fn Summer.take_back_snack(edit self, crab: Crab) {
   claim identical(self, Summer { ..old self, snacks: @snacks })
   claim if @is_settled() { identical(self, old self) }
+  claim if not @is_settled() and old @snacks.has(crab) {
+    is_permutation(@snacks + [crab], old @snacks)
+  } else {
+    @snacks == old @snacks
+  }
 
   if not @is_settled() and @snacks.find(crab) is some(at) { _ = @snacks.remove(at) }
 }
@@ -87,6 +136,9 @@ pub fn Summer.take_back_snack(edit self, crab: Crab) {
 pub fn Summer.choose(edit self, find: ShellId) {
   claim identical(self, Summer { ..old self, choice: @choice })
   claim if @is_settled() { identical(self, old self) }
+  claim if not @is_settled() {
+    @choice == if @finds.has(find) { some(find) } else { old @choice }
+  }
 
   if not @is_settled() and @finds.has(find) { @choice = find }
 }
@@ -95,6 +147,16 @@ pub fn Summer.choose(edit self, find: ShellId) {
 pub fn Summer.bring_home(edit self) -> Bool {
   claim result == (not (old self).is_settled() and old @choice is not none)
   claim if result { @is_settled() } else { identical(self, old self) }
+  claim identical(self, Summer { ..old self, log: @log })
+
+  // The forecast comes true, and the log gains just its entry.
+  claim if result and (old self).outcome() returns some(forecast) and @pool() returns evening {
+    evening == forecast.after
+      and @log.last() is some(entry)
+      and @log == old @log + [entry]
+      and entry.find == forecast.find
+      and entry.score == plans.score_of(forecast)
+  }
 
   if @is_settled() { return false }
   outcome = @outcome() else return false
@@ -106,6 +168,8 @@ pub fn Summer.bring_home(edit self) -> Bool {
 pub fn Summer.turn_tide(edit self) -> Bool {
   claim result == ((old self).is_settled() and old @visit < 12)
   claim if result { @visit == old @visit + 1 } else { identical(self, old self) }
+  claim if result { @snacks.is_empty() and @choice is none }
+  claim @log == old @log and @seed == old @seed
 
   // The tide moves nobody, and leaves every list of tenants as it was.
   claim if result and (old self).pool() returns evening {
