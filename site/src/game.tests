@@ -50,6 +50,7 @@ test "a save that no summer could have written is refused" {
     (`"homes":[0,`, `"homes":[1,`),
     (`"homes":[0,`, `"homes":[99,`),
     (`"stays":[{"crab":"duchess"`, `"stays":[{"crab":"pip"`),
+    (`"finds":[9,10,11]`, `"finds":[11,11,11]`),
     (`"sizes":[38,`, `"sizes":[72057594037927936,`),
   )
   stored = tab.stored(:local, "summer") else panic("nothing was saved")

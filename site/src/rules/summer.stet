@@ -29,11 +29,18 @@ pub type Summer {
   pub readonly log: List<Entry> = [],
 }
   claim @finds.size >= 3 and every find in @finds { @morning.is_vacant(find) }
+  // No find is on the beach twice.
+  // allow(slow-guard): the size is tested first.
+  claim @finds.size <= 4 and every i in 0..@finds.size { not @finds[..i].has(@finds[i]) }
   claim if @choice is some(find) { @finds.has(find) }
   claim @snacks.size <= snacks_per_visit
   // One find came home on each earlier visit, and at most one has today.
   claim @log.size == @visit - 1 or (@log.size == @visit and @choice is not none)
   claim every entry in @log { entry.find < @morning.shells.size }
+  claim if @log.size == @visit { @log.last()?.find == @choice }
+  // The tenants are in order of date, and all of them arrived before today.
+  claim every i in 1..@morning.stays.size { @morning.stays[i - 1].visit <= @morning.stays[i].visit }
+  claim every stay in @morning.stays { stay.visit < @visit }
   // No step rewrites the log, a tenant or a shell, including any step that's added later.
   claim every method { keeps_the_past(old self, self) }
 
@@ -46,11 +53,20 @@ spec fn keeps_the_past(was: Summer, now: Summer) -> Bool {
 }
 
 // Decoding checks the claims on Summer and Pool. This also refuses numbers that no summer reaches,
-// since growing from them could overflow, or use up the shells' names.
+// since growing from them could overflow, or use up the shells' names, and pearls that don't add
+// up.
 pub fn from_save(text: Str) -> Summer? {
   saved = try json.try_decode<Summer>(text)
   is_plausible = saved.morning.sizes.all(size => size < 1000) and saved.morning.shells.size < 60
-  if is_plausible { saved } else { none }
+  if is_plausible and saved.pearls_add_up() { saved } else { none }
+}
+
+// Only today's exchange can be run again, so the earlier scores just have to be possible.
+fn Summer.pearls_add_up(self) -> Bool {
+  if @is_settled() and @outcome().map(plans.score_of) != @log.last()?.score { return false }
+  @log.all(entry => {
+    entry.score.moved <= entry.score.comfy <= 9 and entry.score.pearls() <= entry.best <= 18
+  })
 }
 
 pub fn Summer.new(seed: Int) -> Summer {
@@ -189,6 +205,10 @@ pub fn Summer.turn_tide(edit self) -> Bool {
 
   if not @is_settled() or @is_over() { return false }
   var morning = @pool(), rng = random.stream(@seed, @visit + 1)
+  prove every i in 0..morning.stays.size {
+    morning.stays[i].visit == if i < @morning.stays.size { @morning.stays[i].visit } else { @visit }
+  }
+
   spurts = nature.grow_family(edit morning, edit rng)
   finds = nature.wash_up(edit morning, edit rng)
   self = Summer { seed: @seed, visit: @visit + 1, morning, spurts, finds, log: @log }

@@ -81,3 +81,19 @@ test "a save whose tenants disagree with its homes is refused" {
   // Pip drops in on Wren, on the way to the right home.
   expect is_refused_with(last_stay, `{"crab":"pip","shell":18,"visit":11},` + last_stay)
 }
+
+test "a save with a repeated, lived-in or fifth find is refused" {
+  finds = each("[42,42,42]", "[42,43,44,42]", "[42,43,12]", "[42,43,44,0,1]")
+  expect is_refused_with(`"finds":[42,43,44]`, `"finds":` + finds)
+}
+
+test "a save with a tenant who's out of order or yet to arrive is refused" {
+  expect is_refused_with(last_stay, last_stay.replace("11", each("10", "12")))
+}
+
+test "a save whose log disagrees with today's exchange, or has an impossible score, is refused" {
+  expect is_refused_with(`"find":42`, `"find":43`)
+  expect is_refused_with(`"moved":7,"comfy":7`, `"moved":6,"comfy":7`)
+  expect is_refused_with(`"moved":9,"comfy":9`, each(`"moved":9,"comfy":8`, `"moved":8,"comfy":10`))
+  expect is_refused_with(`"best":17`, each(`"best":16`, `"best":19`))
+}
