@@ -76,6 +76,12 @@ pub fn run(pool: Pool, find: ShellId, visit: Size) -> Exchange {
     decreases Crab.all.sum(crab => hearts_to_gain(after, crab))
     invariant every crab: Crab { after.home_of(crab) == home_after(pool, moves, crab) }
     invariant every i in 0..moves.size { is_fair(pool, moves[..i], moves[i]) }
+    invariant after.stays == pool.stays + moves.map(made => stay_after(made, visit))
+    invariant every made in moves {
+      every rival: Crab {
+        if pool.outranks(rival, made.crab) { not after.wants(rival, made.to) }
+      }
+    }
 
     spec earlier = after
     move = after.offer(vacancy, visit) else break

@@ -1,4 +1,4 @@
-import ./samples { outgrown_pool, settled_pool, shell }
+import ./samples { CloseSize, Lodger, outgrown_pool, settled_pool, shell }
 import ./shells { Shell, Species }
 
 test "one shell can move all nine crabs, from the largest down" {
@@ -30,10 +30,6 @@ test "a crab that has already moved still gets first choice of a later vacancy" 
     == [(:duchess, 9), (:barnaby, 0), (:duchess, 1)]
   expect exchange.leftover == find
 }
-
-// The sizes are close together, so that crabs often tie and compete.
-type CloseSize = Int where 20 <= it <= 32
-data Lodger { size: CloseSize, shell_size: CloseSize, species: Species }
 
 test "an exchange matches a plain model, which walks down the line for each vacancy" (
   lodgers: [Lodger; 9],

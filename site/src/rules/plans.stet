@@ -14,10 +14,19 @@ pub data Score { moved: Size, comfy: Size }
 pub fn Score.pearls(self) -> Int { @moved + @comfy }
 
 pub fn score_of(outcome: Exchange) -> Score {
+  // A crab that moves twice counts once.
+  claim result.moved == Crab.all.count(crab => outcome.moves.any(move => move.crab == crab))
+  claim result.comfy == Crab.all.count(crab => has_room(outcome.after, crab))
+  claim result.moved <= result.comfy <= 9
+
   Score {
     moved: Crab.all.count(crab => outcome.has_moved(crab)),
     comfy: Crab.all.count(crab => outcome.after.opinion_of_home(crab).fit.is_comfy),
   }
+}
+
+spec fn has_room(pool: Pool, crab: Crab) -> Bool {
+  0 <= pool.shells[pool.home_of(crab)].size - pool.size_of(crab) <= 6
 }
 
 // Each snack adds a millimeter.

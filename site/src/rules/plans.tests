@@ -1,4 +1,4 @@
-import ./samples { outgrown_pool, pool_in_whelks, settled_pool, shell }
+import ./samples { Lodger, crowded_pool, outgrown_pool, pool_in_whelks, settled_pool, shell }
 
 test "there are 1 + 9 + 45 + 165 different ways to hand out up to three snacks" {
   expect menus().size == 220
@@ -23,4 +23,29 @@ test "the best plan feeds a crab just enough to mend the chain" {
     pool_in_whelks([90, 80, 70, 60, 50, 40, 30, 20, 10], [80, 73, 68, 50, 40, 30, 20, 10, 5])
   finds = [pool.add_shell(shell(50)), pool.add_shell(shell(90))]
   expect best(pool, finds) == Best { plan: Plan { snacks: [:otis, :otis], find: 10 }, pearls: 18 }
+}
+
+test "no snacks, in any order, earn more than the best plan, or as much with fewer" (
+  lodgers: [Lodger; 9],
+  strays: [Lodger; 2],
+) {
+  set_time_limit(120s)
+  var pool = crowded_pool(lodgers), finds = List<ShellId>()
+  for stray in strays {
+    finds.push(pool.add_shell(shell(stray.shell_size, species: stray.species)))
+  }
+
+  leader = best(pool, finds) else panic("there are finds")
+  expect finds.has(leader.plan.find) and leader.plan.snacks.size <= 3
+  expect score_of(leader.plan.outcome(pool, 1)).pearls() == leader.pearls
+
+  // Each digit is a snack's crab, and a 9 leaves that snack in the tin.
+  for digits in 0..1000 {
+    snacks = [digits / 100, digits / 10 % 10, digits % 10].filter_map(digit => Crab.all.get(digit))
+    for find in finds {
+      pearls = score_of(Plan { snacks, find }.outcome(pool, 1)).pearls()
+      expect pearls < leader.pearls
+        or (pearls == leader.pearls and snacks.size >= leader.plan.snacks.size)
+    }
+  }
 }

@@ -101,12 +101,20 @@ pub fn Pool.wants(self, crab: Crab, shell: ShellId) -> Bool {
 
 // The larger crab goes first, and the elder if they're the same size.
 pub fn Pool.outranks(self, crab: Crab, other: Crab) -> Bool {
+  claim result
+    == if @size_of(crab) == @size_of(other) {
+      Int(crab) < Int(other)
+    } else {
+      @size_of(crab) > @size_of(other)
+    }
+
   @size_of(crab) > @size_of(other) or (@size_of(crab) == @size_of(other) and Int(crab) < Int(other))
 }
 
 pub fn Pool.line_up(self) -> List<Crab> {
   claim is_permutation(result, Crab.all)
   claim every i in 1..result.size { @size_of(result[i - 1]) >= @size_of(result[i]) }
+  claim every i in 1..result.size { @outranks(result[i - 1], result[i]) }
 
   Crab.all.sorted_by(crab => -Int(@size_of(crab)))
 }

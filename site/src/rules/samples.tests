@@ -21,3 +21,18 @@ pub fn pool_in_whelks(sizes: [Size; 9], shell_sizes: [Size; 9]) -> Pool {
   for i, size in shell_sizes { homes[i] = shell(size) }
   Pool(sizes, homes)
 }
+
+// The sizes are close together, so that crabs often tie and compete.
+pub type CloseSize = Int where 20 <= it <= 32
+pub data Lodger { size: CloseSize, shell_size: CloseSize, species: Species }
+
+pub fn crowded_pool(lodgers: [Lodger; 9]) -> Pool {
+  var sizes: [Size; 9] = [0; 9]
+  var homes = [shell(0); 9]
+  for i, lodger in lodgers {
+    sizes[i] = lodger.size
+    homes[i] = shell(lodger.shell_size, species: lodger.species)
+  }
+
+  Pool(sizes, homes)
+}

@@ -11,6 +11,11 @@ pub type Reason =
 
 // This is for a crab that didn't move.
 pub fn reason(outcome: Exchange, crab: Crab) -> Reason {
+  // A crab is never told that it lost a shell to one that's behind it in the line.
+  claim if not outcome.has_moved(crab) and result is :beaten_by(rival) {
+    outcome.before.outranks(rival, crab)
+  }
+
   pool = outcome.before
   if outcome.moves.last_where(move => pool.wants(crab, move.to)) is some(lost) {
     return :beaten_by(lost.crab)
