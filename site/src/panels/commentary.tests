@@ -30,6 +30,22 @@ test "the crabs inspect the find, line up and hop, and only then are the pearls 
   expect shell_drawn_on(tab, "Duchess") == "Jade Turban"
 }
 
+test "all through the rush, every crab that isn't hopping has a shell to itself" {
+  set_time_limit(120s)
+  tab = start_show("Indigo Bubble")
+  var hoppers = Set<Text>()
+  wait(7s)
+  for _ in 0..20 {
+    for name in tab.texts(css("[data-crab]:has(.tail) .name")) { hoppers.add(name) }
+    housed = tab.texts(css("[data-crab]:not(:has(.tail)) .name"))
+    expect housed.size >= 7
+    expect Set.of(housed.filter_map(name => shell_drawn_on(tab, name))).size == housed.size
+    wait(200ms)
+  }
+
+  expect hoppers.size == 8 and not hoppers.has("Fitz")
+}
+
 test "a show that's skipped in mid-hop leaves everyone housed, and the next starts from the top" {
   tab = start_show("Indigo Bubble")
   wait(8s)

@@ -1,3 +1,5 @@
+import ../rules/pool { Pool }
+import ../rules/samples { Lodger }
 import ../rules/summer { Summer }
 
 fn outcome_on(seed: Int, visits: Int) -> Exchange {
@@ -44,4 +46,66 @@ test "the crabs stand by size when the rush begins" (seed: Int, visit: summer.Vi
     .sorted_by(pose => pose.spot.x)
   sizes = line.map(pose => outcome.before.size_of(pose.crab))
   expect sizes == sizes.sorted().reversed()
+}
+
+// Shells pass close to each other, so only the very same spot counts.
+fn shell_under(pose: CrabPose, tableau: Tableau) -> ShellId? {
+  tableau.shells.first_where(
+    shell => Spot { ..shell.spot, scale: pose.spot.scale } == pose.spot
+  )?.id
+}
+
+// Works out who lives where from the pictures alone, as someone who's watching would.
+fn watch(outcome: Exchange) {
+  var homes = outcome.before.homes, landings = List<(Crab, ShellId)>(), seconds = 0.0
+  while script.cue_at(seconds, outcome.moves.size) is some(cue) {
+    tableau = tableau_at(outcome, cue)
+    var occupied = Set<ShellId>()
+    for pose in tableau.crabs {
+      if pose.is_bare {
+        expect cue.act == :rushing and outcome.has_moved(pose.crab)
+        continue
+      }
+
+      home = shell_under(pose, tableau) else panic("{pose.crab.title} has no shell")
+      expect not occupied.has(home)
+      occupied.add(home)
+      if home != homes[Int(pose.crab)] { landings.push((pose.crab, home)) }
+      homes[Int(pose.crab)] = home
+      expect pose.fit == outcome.before.opinion(pose.crab, home).fit
+    }
+
+    expect landings.size == cue.landings(outcome.moves.size)
+    seconds += 0.02
+  }
+
+  expect landings == outcome.moves.map(move => (move.crab, move.to))
+  expect homes == outcome.after.homes
+}
+
+test "the show makes each move in turn, and never has two crabs in a shell" (
+  seed: Int,
+  visit: summer.Visit,
+) {
+  watch(outcome_on(seed, visit))
+}
+
+test "the show keeps one crab to a shell when they're all much of a size" (
+  lodgers: [Lodger; 9],
+  stray: Lodger,
+) {
+  var crowd = samples.crowded_pool(lodgers)
+  find = crowd.add_shell(samples.shell(stray.shell_size, species: stray.species))
+  watch(exchange.run(crowd, find, 1))
+}
+
+test "a crab that moves twice is seen to land in both shells" {
+  var shells = [samples.shell(1); 9]
+  shells[0] = samples.shell(89, species: :turban)
+  shells[1] = samples.shell(91, species: :murex)
+  var family = Pool([90, 87, 70, 60, 50, 40, 30, 20, 10], shells)
+  find = family.add_shell(samples.shell(90))
+  outcome = exchange.run(family, find, 1)
+  expect outcome.moves.map(move => move.crab) == [:duchess, :barnaby, :duchess]
+  watch(outcome)
 }
