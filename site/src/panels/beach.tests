@@ -10,6 +10,8 @@ test "the forecast shows the chain, and why each of the others stays" {
   tab.click("Sky Miter")
   expect text(tab, ".chain li") == "Marge | Otis | Clem | Juno | Wren | Pip"
   expect tab.name_of(css(".chain li:nth-child(2) svg")) == "Sky Moon Snail"
+  expect tab.attribute(css(".chain li:nth-child(2)"), "data-tip") == "Otis gets the Sky Moon Snail"
+  expect tab.count(css(".chain .crab")) == 6 and tab.count(css(".chain .sweat")) == 0
   expect text(tab, ".staying small") == "nothing big enough | nothing big enough | best offer is ♥9"
   expect text(tab, "#leftover") == "The 11 mm Amber Bubble would be left over."
 }

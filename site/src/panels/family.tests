@@ -10,6 +10,7 @@ test "each crab is listed with its size, its likes and its opinion of its home" 
   expect text(tab, ".home .hearts") == "♥4 | ♥4 | ♥2 | ♥9 | ♥8 | ♥10 | ♥3 | ♥4 | ♥1"
   expect text(tab, "#member-pip :is(.size, .likes, .likes b, .home)")
     == "14 mm | likes heavy · narrow · spiky | heavy | ♥1 bursting 11 mm Bubble"
+  expect text(tab, ".family li:not(:has(.face .sweat)) .who strong") == "Otis | Clem | Fitz"
 }
 
 test "a snack for Fitz brings Fitz into the chain, and undoing it takes Fitz out" {

@@ -109,3 +109,26 @@ test "a crab that moves twice is seen to land in both shells" {
   expect outcome.moves.map(move => move.crab) == [:duchess, :barnaby, :duchess]
   watch(outcome)
 }
+
+test "every crab goes up to the find to inspect it" {
+  outcome = outcome_on(7, 1)
+  var visitors = Set<Crab>()
+  for tenths in 0..40 {
+    tableau =
+      tableau_at(outcome, Cue { act: :inspecting, elapsed: F64(tenths) / 10.0, length: 4.0 })
+    find =
+      tableau.shells.first_where(shell => shell.id == outcome.find) else panic("it isn't drawn")
+    for pose in tableau.crabs {
+      if is_near(pose.spot, find.spot, 110.0) { visitors.add(pose.crab) }
+    }
+  }
+
+  expect visitors.size == 9
+}
+
+test "the leftover, and no other shell, floats out of the picture" (seed: Int) {
+  outcome = outcome_on(seed, 1)
+  shells = tableau_at(outcome, Cue { act: :dispersing, elapsed: 1.0, length: 1.0 }).shells
+  expect shells.filter(shell => shell.spot.lift > shell.spot.y).map(shell => shell.id)
+    == [outcome.leftover]
+}
