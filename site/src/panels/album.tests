@@ -1,5 +1,7 @@
+import json
 import test_tabs { css, open_tab }
 import ../helpers { bring_home, text }
+import ../rules/summer { Summer }
 
 with test_tabs
 
@@ -32,4 +34,18 @@ test "a shell that washes back up keeps its tenants, and gains another" {
   tenants = text(tab, "#{id} li")
   bring_home(tab, css(".find:last-child input"))
   expect text(tab, "#{id} li").starts_with("{tenants} | {text(tab, ".chain li:first-child")} since")
+}
+
+test "a castoff that's left on the beach goes out with the tide again" {
+  var season = Summer(7)
+  for find in [11, 14] {
+    season.choose(Size(find))
+    expect season.bring_home() and season.turn_tide()
+  }
+
+  tab = open_tab("/")
+  tab.store(:local, "summer", json.encode(season))
+  expect text(tab, "#heirloom-1 .whereabouts") == "Washed back up"
+  bring_home(tab, "Jade Star Shell")
+  expect text(tab, "#heirloom-1 .whereabouts") == "Out with the tide"
 }

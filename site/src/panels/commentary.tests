@@ -1,5 +1,6 @@
 import test_tabs { BrowserTab, becomes_true, css, open_tab, wait }
 import ../helpers { shell_drawn_on, text }
+import ../rules/samples
 
 with test_tabs
 
@@ -21,8 +22,11 @@ test "the crabs inspect the find, line up and hop, and only then are the pearls 
   expect text(tab, "#caption") == "They line up by size…"
   expect becomes_true(3s, () => text(tab, "[data-crab]:has(.tail) .name") == "Marge")
   expect text(tab, "#pearls, #caption, .chain li:not(.pending)") == "0 pearls | Marge goes first!"
+  expect text(tab, "#heirloom-2 .whereabouts") == "Home to Marge"
   wait(3s)
   expect text(tab, "#caption") == "The Amber Bubble drifts away."
+  expect text(tab, ".remark") == "♥10 | ♥10 | ♥10 | ♥4 | ♥7 | ♥10"
+  expect tab.count(css(".chain li:not(.pending)")) == 6
   wait(3s)
   expect text(tab, "#pearls, #result-title") == "13 pearls | A chain of 6!"
   expect shell_drawn_on(tab, "Marge") == "Sky Miter"
@@ -74,4 +78,10 @@ test "the sound is off until it's asked for, and the show plays through with it 
   tab.click("Sound")
   wait(14s)
   expect tab.attribute("Sound", "aria-pressed") == "true" and text(tab, "#pearls") == "13 pearls"
+}
+
+test "the caption says so if nobody wants the find" {
+  var pool = samples.settled_pool()
+  find = pool.add_shell(samples.shell(200))
+  expect caption(:cheering, exchange.run(pool, find, 1)) == "Nobody wants it."
 }

@@ -1,5 +1,7 @@
+import json
 import test_tabs { css, open_tab }
 import ../helpers { bring_home, text }
+import ../rules/summer { Summer }
 
 with test_tabs
 
@@ -51,4 +53,12 @@ test "a tooltip adds up a crab's hearts" {
   tab.hover(css("#member-otis .home"))
   test_tabs.wait(1s)
   expect tab.is_visible("Lemon Wentletrap: snug 6 + light 1 + round 2")
+}
+
+test "the family is listed by its sizes this morning, and a snack doesn't move a row" {
+  tab = open_tab("/")
+  tab.store(:local, "summer", json.encode(Summer(7)).replace("20,17,14]", "20,17,18]"))
+  tab.click("Feed Wren")
+  tab.click("Feed Wren")
+  expect text(tab, ".who strong, .who .size").ends_with("Pip | 18 mm | Wren | 19 mm")
 }

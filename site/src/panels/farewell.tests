@@ -47,6 +47,8 @@ test "a summer that's under way is only given up after a question" {
   tab.click("New summer")
   tab.click("Start over")
   expect text(tab, "#pearls") == "0 pearls" and tab.count(css(".album li")) == 9
+  expect tab.count(css(".find")) == 3
+  expect text(tab, ".find strong") != "Indigo Bubble | Indigo Conch | Sky Miter"
 }
 
 test "a new summer forgets a show that's playing, and a hint" {

@@ -14,3 +14,11 @@ test "a crab that comes back to a shell is listed twice, and counted once" {
   ]
   expect history(pool, 0).crab_count() == 1
 }
+
+test "a tenancy ends with the crab's next move, and not its last" {
+  var pool = samples.outgrown_pool()
+  _ = pool.offer(pool.add_shell(shell(90)), 2)
+  _ = pool.offer(pool.add_shell(shell(90, species: :murex)), 5)
+  expect history(pool, 0).tenancies == [Tenancy { crab: :duchess, since: 0, until: 2 }]
+  expect history(pool, 9).tenancies == [Tenancy { crab: :duchess, since: 2, until: 5 }]
+}

@@ -26,3 +26,15 @@ test "of two wanted castoffs, the one with more tenants washes back up" {
   pool.grow(:pip, 9)
   expect pool.wants(:barnaby, 0) and wash_up(edit pool, edit rng).last() == 6
 }
+
+test "on any visit, the finds suit the largest crab, the second or third, and one of the first five" (
+  seed: Int,
+) {
+  var pool = settled_pool(), rng = random.new(seed)
+  for _ in 0..12 {
+    finds = wash_up(edit pool, edit rng)
+    sizes = finds.map(find => pool.shells[find].size)
+    expect sizes.all(size => size % 10 <= 3)
+    expect sizes.map(size => size / 10) is [9, 7..=8, 5..=9]
+  }
+}
