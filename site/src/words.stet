@@ -105,6 +105,7 @@ pub fn dates(tenancy: Tenancy) -> Text {
 expect dates(Tenancy { crab: :pip, since: 2, until: 5 }) == "visits 2–5"
 expect dates(Tenancy { crab: :pip, since: 2, until: 2 }) == "briefly, visit 2"
 expect feeding([:pip, :otis, :pip]) == "feed only Otis and Pip (twice)"
+expect feeding([:pip, :pip, :pip]) == "feed only Pip (three times)"
 expect feeding([]) == "feed nobody"
 expect names([:pip]) == "Pip"
 expect names([:otis, :wren, :pip]) == "Otis, Wren and Pip"
