@@ -39,12 +39,12 @@ test "all through the rush, every crab that isn't hopping has a shell to itself"
   tab = start_show("Indigo Bubble")
   var hoppers = Set<Text>()
   wait(7s)
-  for _ in 0..20 {
+  for _ in 0..36 {
     for name in tab.texts(css("[data-crab]:has(.tail) .name")) { hoppers.add(name) }
     housed = tab.texts(css("[data-crab]:not(:has(.tail)) .name"))
     expect housed.size >= 7
     expect Set.of(housed.filter_map(name => shell_drawn_on(tab, name))).size == housed.size
-    wait(200ms)
+    wait(100ms)
   }
 
   expect hoppers.size == 8 and not hoppers.has("Fitz")
