@@ -1,5 +1,7 @@
+import json
 import test_tabs { BrowserTab, css, open_tab }
 import ../helpers { bring_home, play_summer, text }
+import ../rules/summer { Summer }
 
 with test_tabs
 
@@ -49,6 +51,40 @@ test "a summer that's under way is only given up after a question" {
   expect text(tab, "#pearls") == "0 pearls" and tab.count(css(".album li")) == 9
   expect tab.count(css(".find")) == 3
   expect text(tab, ".find strong") != "Indigo Bubble | Indigo Conch | Sky Miter"
+}
+
+// The first summer on the morning of its last visit, with the first find brought home every time.
+fn last_morning() -> Text {
+  var season = Summer(7)
+  for _ in 1..12 {
+    season.choose(season.finds[0])
+    expect season.bring_home() and season.turn_tide()
+  }
+
+  json.encode(season)
+}
+
+test "a summer is only given up after a question, even during its last show or once it's over" {
+  tab = open_tab("/")
+  tab.store(:local, "summer", last_morning())
+  tab.click(css(".find:first-child input"))
+  tab.click("Bring it home")
+  played = tab.stored(:local, "summer")
+  (is_skipped, button) =
+    each((false, "New summer"), (true, "New summer"), (true, "Play another summer"))
+  if is_skipped { tab.click("Skip") }
+  tab.click(button)
+  expect text(tab, "#visit") == "Visit 12 of 12"
+  tab.click("Keep this one")
+  expect tab.stored(:local, "summer") == played
+}
+
+test "a tab that hasn't heard of another's summer still asks before erasing it" {
+  tab = open_tab("/")
+  tab.store(:local, "summer", last_morning(), is_heard: false)
+  tab.click("New summer")
+  expect tab.stored(:local, "summer") == last_morning()
+  expect tab.is_visible("Start a new summer?")
 }
 
 test "a new summer forgets a show that's playing, and a hint" {
