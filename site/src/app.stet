@@ -14,6 +14,11 @@ import ./stage/choreography
 import ./stage/poses
 import ./stage/scene { Scene }
 
+// A summer that has been played is erased only after the player says yes.
+claim before game.start_over() {
+  dialog.confirm returned true or game.has_history() returned false
+}
+
 live tableau = match (game.outcome, game.cue) {
   (some(outcome), some(cue)) => choreography.tableau_at(outcome, cue)
   else => poses.at_rest(game.family)

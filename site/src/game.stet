@@ -78,6 +78,9 @@ action play_show() {
 
 pub fn end_show() { play_show.stop() }
 
+// Whether the saved summer has any pearls or heirlooms to lose.
+pub fn has_history() -> Bool { not @season.log.is_empty() }
+
 pub fn start_over() {
   end_show()
   @save.set(Summer(Random.below(1_000_000)))

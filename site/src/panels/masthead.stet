@@ -9,7 +9,7 @@ import ./guide { Guide }
 action ask_to_start_over() {
   skip if running
 
-  is_under_way = not game.season.log.is_empty() and not game.season.is_over()
+  is_under_way = game.has_history() and not game.season.is_over()
   if is_under_way {
     is_sure = await dialog.confirm(
       "Start a new summer?",
