@@ -1,5 +1,6 @@
 // The page's state. Each change goes through a method of Summer, which keeps the rules.
 import storage
+import widgets/dialog
 import widgets/toasts
 import ./rules/crabs { Crab }
 import ./rules/pool { ShellId }
@@ -78,10 +79,30 @@ action play_show() {
 
 pub fn end_show() { play_show.stop() }
 
-// Whether the saved summer has any pearls or heirlooms to lose.
-pub fn has_history() -> Bool { not @season.log.is_empty() }
+pub action ask_to_start_over() {
+  skip if running
 
-pub fn start_over() {
+  if has_history() {
+    is_sure = await dialog.confirm(
+      "Start a new summer?",
+      detail: "This summer's pearls and heirlooms will be lost.",
+      accept: "Start over",
+      decline: "Keep this one",
+      is_destructive: true,
+    )
+    if not is_sure { return }
+  }
+
+  start_over()
+}
+
+// Whether the saved summer has any pearls or heirlooms to lose, even from another tab's play.
+fn has_history() -> Bool {
+  @save.read_again()
+  not @season.log.is_empty()
+}
+
+fn start_over() {
   end_show()
   @save.set(Summer(Random.below(1_000_000)))
   Window.focus("beach")

@@ -33,6 +33,6 @@ pub view Farewell() {
         "The family heirloom is the {shell.title()}, which has housed {heirloom.crab_count().with_noun("crab", "crabs")}."
       </p>
     }
-    <button class="primary" on.click={game.start_over()}>"Play another summer"</button>
+    <button class="primary" on.click={game.ask_to_start_over()}>"Play another summer"</button>
   </section>
 }

@@ -37,6 +37,7 @@ test "the summer ends after twelve visits, with totals that agree with the noteb
   expect pearls.sum() < 130 and text(tab, "#rank") == "Beachcomber"
 
   tab.click("Play another summer")
+  tab.click("Start over")
   expect text(tab, "#visit, #pearls, #rank") == "Visit 1 of 12 | 0 pearls"
 }
 
@@ -44,7 +45,7 @@ test "a summer that's under way is only given up after a question" {
   tab = open_tab("/")
   bring_home(tab, "Sky Miter")
   tab.click("New summer")
-  tab.click("Keep playing")
+  tab.click("Keep this one")
   expect text(tab, "#pearls") == "13 pearls"
   tab.click("New summer")
   tab.click("Start over")
@@ -85,6 +86,17 @@ test "a tab that hasn't heard of another's summer still asks before erasing it" 
   tab.click("New summer")
   expect tab.stored(:local, "summer") == last_morning()
   expect tab.is_visible("Start a new summer?")
+}
+
+test "visits that a full browser couldn't save are asked about too, and kept after a no" {
+  tab = open_tab("/")
+  if each(false, true) { tab.click("Feed Fitz") }
+  tab.set_storage_full(true)
+  bring_home(tab, "Sky Miter")
+  pearls = text(tab, "#pearls")
+  tab.click("New summer")
+  tab.click("Keep this one")
+  expect text(tab, "#pearls") == pearls and pearls != "0 pearls"
 }
 
 test "a new summer forgets a show that's playing, and a hint" {

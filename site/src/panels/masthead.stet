@@ -1,28 +1,9 @@
 // The title, and how the summer is going.
 import icons { Icon }
-import widgets/dialog
 import ../game
 import ../rules/summer { visits_per_summer }
 import ../sound
 import ./guide { Guide }
-
-action ask_to_start_over() {
-  skip if running
-
-  is_under_way = game.has_history() and not game.season.is_over()
-  if is_under_way {
-    is_sure = await dialog.confirm(
-      "Start a new summer?",
-      detail: "This summer's pearls and heirlooms will be lost.",
-      accept: "Start over",
-      decline: "Keep playing",
-      is_destructive: true,
-    )
-    if not is_sure { return }
-  }
-
-  game.start_over()
-}
 
 pub view Masthead() {
   var shows_guide = false
@@ -47,7 +28,7 @@ pub view Masthead() {
     <p id="pearls"><span class="pearl"></span>{game.pearls.with_noun("pearl", "pearls")}</p>
     <div class="tools">
       <button class="ghost" on.click={@shows_guide = true}>"How to play"</button>
-      <button class="ghost" on.click={ask_to_start_over()}>"New summer"</button>
+      <button class="ghost" on.click={game.ask_to_start_over()}>"New summer"</button>
       <button
         class="ghost icon"
         aria-label="Sound"
