@@ -55,6 +55,14 @@ test "a tooltip adds up a crab's hearts" {
   expect tab.is_visible("Lemon Wentletrap: snug 6 + light 1 + round 2")
 }
 
+test "the keyboard reaches that tooltip too" {
+  tab = open_tab("/")
+  tab.focus("Feed Marge")
+  tab.press("tab")
+  test_tabs.wait(1s)
+  expect tab.is_visible("Lemon Wentletrap: snug 6 + light 1 + round 2")
+}
+
 test "the family is listed by its sizes this morning, and a snack doesn't move a row" {
   tab = open_tab("/")
   tab.store(:local, "summer", json.encode(Summer(7)).replace("20,17,14]", "20,17,18]"))
