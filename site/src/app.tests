@@ -1,4 +1,4 @@
-import test_tabs { css, open_tab, wait }
+import test_tabs { css, open_tab, role, wait }
 import ./helpers { bring_home, text }
 
 with test_tabs
@@ -69,6 +69,25 @@ test "a double click on Bring it home neither skips the show nor pays twice" {
   tab.double_click("Bring it home")
   tab.click("Skip")
   expect text(tab, "#visit, #pearls") == "Visit 1 of 12 | 13 pearls"
+}
+
+test "whatever a tooltip tells the mouse, Tab can find out too" {
+  set_time_limit(120s)
+  tab = open_tab("/")
+  for step in ["Sky Miter", "Bring it home", "Skip"][..each(0, 1, 3)] { tab.click(step) }
+  var tips = Set<Text>()
+  for _ in 0..40 {
+    tab.press("tab")
+    wait(400ms)
+    for tip in tab.texts(role(:tooltip)) { tips.add(tip) }
+  }
+
+  // A link of the chain only names a shell, which the tooltip on that crab's new home names too.
+  expect tips.size == tab.count(css("[data-tip]:not(.chain li)"))
+  for i in 1..=tab.count(css(".chain li")) {
+    shell = tab.name_of(css(".chain li:nth-child({i}) svg"))
+    expect tips.any(tip => tip.starts_with(shell))
+  }
 }
 
 test "random clicking never breaks the page" {
