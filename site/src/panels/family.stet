@@ -84,6 +84,7 @@ view Home(crab: Crab, id: ShellId) {
 
   <div
     class="home"
+    tabindex="0"
     class.cramped={not @opinion.fit.is_comfy}
     data-tip="{@shell.title()}: {words.reasoning(crab, @shell, @opinion)}"
   >
