@@ -16,6 +16,16 @@ test "the forecast shows the chain, and why each of the others stays" {
   expect text(tab, "#leftover") == "The 11 mm Amber Bubble would be left over."
 }
 
+// A high-contrast theme takes away the page's backgrounds, and gives every border one color.
+test "whichever find is chosen, it alone has a mark that isn't just a color" {
+  tab = open_tab("/")
+  expect tab.count(css(".chosen")) == 0
+  for find in ["Indigo Conch", "Sky Miter", "Indigo Bubble"] {
+    tab.click(find)
+    expect text(tab, ".find:has(.chosen svg) strong") == find and tab.is_visible(css(".chosen"))
+  }
+}
+
 test "a hint names the find and then the snacks, and following it earns the best" {
   tab = open_tab("/")
   tab.click("Hint")
