@@ -23,6 +23,7 @@
 .find:has(:focus-visible) { outline: 2px solid var(--sea); outline-offset: 2px; }
 .find input { position: absolute; inset: 0; width: 100%; height: 100%; margin: 0; opacity: 0; cursor: pointer; }
 .find > span { display: grid; }
+.chosen { position: absolute; inset: 0.3rem auto auto 0.3rem; color: var(--sea); font-size: 1.1rem; pointer-events: none; }
 
 /* The look would put everything in a radio button's label in its second column. */
 .find > :global(*) { grid-area: auto; }

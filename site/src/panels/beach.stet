@@ -1,4 +1,5 @@
 // Choosing today's find.
+import icons { Icon }
 import ../art/shell_art
 import ../game
 import ../rules/exchange { Exchange }
@@ -69,6 +70,8 @@ view Find(id: ShellId) {
       checked={game.season.choice == id}
       on.change={game.choose(id)}
     />
+    // A high-contrast theme takes away the colors that show the choice.
+    if game.season.choice == id { <span class="chosen"><Icon name={icons.check}/></span> }
     <shell_art.Portrait shell={@shell}/>
     <span>
       <strong>{@shell.title()}</strong>
