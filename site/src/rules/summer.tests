@@ -97,3 +97,11 @@ test "a save whose log disagrees with today's exchange, or has an impossible sco
   expect is_refused_with(`"moved":9,"comfy":9`, each(`"moved":9,"comfy":8`, `"moved":8,"comfy":10`))
   expect is_refused_with(`"best":17`, each(`"best":16`, `"best":19`))
 }
+
+test "a save with a giant crab or spare shells is refused at once, and not a visit later" {
+  spare = `{"species":"moon","tint":"sky","size":5},`
+  (sound_part, damage) =
+    each((`"sizes":[38,`, `"sizes":[999,`), (`"shells":[`, `"shells":[` + spare.repeat(47)))
+  text = json.encode(Summer(7))
+  expect text.contains(sound_part) and from_save(text.replace(sound_part, damage)) is none
+}
