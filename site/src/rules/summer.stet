@@ -43,6 +43,10 @@ pub type Summer {
   claim every stay in @morning.stays { stay.visit < @visit }
   // No step rewrites the log, a tenant or a shell, including any step that's added later.
   claim every method { keeps_the_past(old self, self) }
+  // No step takes a summer past the limits on a save, which would lose it at the next reload.
+  claim every method {
+    if is_plausible(old self) { is_plausible(self) }
+  }
 
 pub Summer is Json
 
@@ -57,8 +61,11 @@ spec fn keeps_the_past(was: Summer, now: Summer) -> Bool {
 // up.
 pub fn from_save(text: Str) -> Summer? {
   saved = try json.try_decode<Summer>(text)
-  is_plausible = saved.morning.sizes.all(size => size < 1000) and saved.morning.shells.size < 60
-  if is_plausible and saved.pearls_add_up() { saved } else { none }
+  if is_plausible(saved) and saved.pearls_add_up() { saved } else { none }
+}
+
+fn is_plausible(summer: Summer) -> Bool {
+  summer.morning.sizes.all(size => size < 1000) and summer.morning.shells.size < 60
 }
 
 // Only today's exchange can be run again, so the earlier scores just have to be possible.
@@ -70,6 +77,8 @@ fn Summer.pearls_add_up(self) -> Bool {
 }
 
 pub fn Summer.new(seed: Int) -> Summer {
+  claim is_plausible(result)
+
   var morning = nature.first_pool(), rng = random.stream(seed, 1)
   finds = nature.wash_up(edit morning, edit rng)
   Summer { seed, morning, finds }
