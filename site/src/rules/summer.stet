@@ -64,8 +64,11 @@ pub fn from_save(text: Str) -> Summer? {
   if is_plausible(saved) and saved.pearls_add_up() { saved } else { none }
 }
 
+// The largest crab starts at 38 mm, and gains at most 3 from each visit's snacks and 3 from its
+// tide. There are nine shells to start with, and each visit brings three.
 fn is_plausible(summer: Summer) -> Bool {
-  summer.morning.sizes.all(size => size < 1000) and summer.morning.shells.size < 60
+  Crab.all.all(crab => summer.morning.size_of(crab) <= 38 + 6 * (summer.visit - 1))
+    and summer.morning.shells.size == 9 + 3 * summer.visit
 }
 
 // Only today's exchange can be run again, so the earlier scores just have to be possible.
