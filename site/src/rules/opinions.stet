@@ -36,24 +36,3 @@ pub fn opinion_of(crab: Crab, size: Size, shell: Shell) -> Opinion {
 
 // A crab stays where it is on a tie, and never takes a shell that it can't enter or carry.
 pub fn Opinion.beats(self, other: Opinion) -> Bool { @fit.is_comfy and @hearts > other.hearts }
-
-// The hearts in plain numbers, without any of the code's tables or helpers.
-pub proof fn hearts_add_up(crab: Crab, size: Size, shell: Shell) {
-  spec weight = if shell.species.weight == crab.dream.weight { 1 } else { 0 }
-  spec opening = if shell.species.opening == crab.dream.opening { 1 } else { 0 }
-  spec shape = if shell.species.shape == crab.dream.shape { 1 } else { 0 }
-  spec fuss = match crab.fussy_about {
-    :weight => weight
-    :opening => opening
-    :shape => shape
-  }
-
-  spec fit = match shell.size - size {
-    -2 | -1 => 2
-    0..=3 => 6
-    4..=6 => 4
-    else => 0
-  }
-
-  claim opinion_of(crab, size, shell).hearts == fit + weight + opening + shape + fuss
-}

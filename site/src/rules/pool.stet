@@ -93,6 +93,30 @@ pub fn Pool.opinion(self, crab: Crab, shell: ShellId) -> Opinion {
   opinion_of(crab, @size_of(crab), @shells[shell])
 }
 
+// The hearts in plain numbers, without any of the code's tables or helpers.
+pub proof fn hearts_add_up(pool: Pool, crab: Crab, id: ShellId) {
+  require id < pool.shells.size
+
+  spec shell = pool.shells[id]
+  spec weight = if shell.species.weight == crab.dream.weight { 1 } else { 0 }
+  spec opening = if shell.species.opening == crab.dream.opening { 1 } else { 0 }
+  spec shape = if shell.species.shape == crab.dream.shape { 1 } else { 0 }
+  spec fuss = match crab.fussy_about {
+    :weight => weight
+    :opening => opening
+    :shape => shape
+  }
+
+  spec fit = match shell.size - pool.sizes[Int(crab)] {
+    -2 | -1 => 2
+    0..=3 => 6
+    4..=6 => 4
+    else => 0
+  }
+
+  claim pool.opinion(crab, id).hearts == fit + weight + opening + shape + fuss
+}
+
 pub fn Pool.opinion_of_home(self, crab: Crab) -> Opinion { @opinion(crab, @home_of(crab)) }
 
 pub fn Pool.wants(self, crab: Crab, shell: ShellId) -> Bool {
