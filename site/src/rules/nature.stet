@@ -71,7 +71,7 @@ fn returning_shell(pool: Pool) -> ShellId? {
   wanted.max_by(shell => pool.tenants(shell).size)
 }
 
-spec fn is_wanted_castoff(pool: Pool, shell: ShellId) -> Bool {
+pub spec fn is_wanted_castoff(pool: Pool, shell: ShellId) -> Bool {
   pool.is_vacant(shell)
     and pool.stays.any(stay => stay.shell == shell)
     and any crab: Crab { pool.wants(crab, shell) }

@@ -215,6 +215,13 @@ pub fn Summer.turn_tide(edit self) -> Bool {
       }
   }
 
+  // The new shells are the finds, and any fourth is a castoff that somebody wants now it has grown.
+  claim if result {
+    every i in 0..3 { @finds[i] == old @morning.shells.size + i }
+  }
+
+  claim if result and @finds.get(3) is some(shell) { nature.is_wanted_castoff(@morning, shell) }
+
   if not @is_settled() or @is_over() { return false }
   var morning = @pool(), rng = random.stream(@seed, @visit + 1)
   prove every i in 0..morning.stays.size {
