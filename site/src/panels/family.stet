@@ -6,7 +6,6 @@ import ../game
 import ../rules/crabs { Crab, Feature }
 import ../rules/plans { snacks_per_visit }
 import ../rules/pool { ShellId }
-import ../rules/staying
 import ../words
 
 pub view Family() {
@@ -57,10 +56,8 @@ view Member(crab: Crab) {
       if game.outcome is some(outcome) and outcome.has_moved(crab) {
         <span class="arrow" role="img" aria-label="moves to"><Icon name={icons.arrow_right}/></span>
         <Home crab={crab} id={outcome.after.home_of(crab)}/>
-      } else if game.outcome is some(outcome) {
-        <p class="staying">
-          "Stays put"<small>{words.excuse(staying.reason(outcome, crab))}</small>
-        </p>
+      } else if game.season.reason_to_stay(crab) is some(reason) {
+        <p class="staying">"Stays put"<small>{words.excuse(reason)}</small></p>
       }
     </div>
     if not game.season.is_settled() { <Feeder crab={crab}/> }

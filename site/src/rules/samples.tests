@@ -1,6 +1,8 @@
-// Pools for the tests of the rules.
+// Pools and summers for the tests of the rules.
+import ./crabs { Crab }
 import ./pool { Pool }
 import ./shells { Shell, Species }
+import ./summer { Summer, Visit }
 
 pub fn shell(size: Size, species: Species = :whelk) -> Shell {
   Shell { species, tint: :amber, size }
@@ -35,4 +37,18 @@ pub fn crowded_pool(lodgers: [Lodger; 9]) -> Pool {
   }
 
   Pool(sizes, homes)
+}
+
+pub data Day { snacks: [Crab?; 3], pick: u8 }
+
+// A summer that's been played up to this visit, whose snacks and find are chosen but not yet home.
+pub fn planned_summer(seed: Int, days: [Day; 12], visit: Visit) -> Summer {
+  var season = Summer(seed)
+  for day in days[..visit] {
+    if season.bring_home() { _ = season.turn_tide() }
+    for crab in day.snacks.filter_map(snack => snack) { season.feed(crab) }
+    season.choose(season.finds[day.pick % season.finds.size])
+  }
+
+  season
 }

@@ -1,4 +1,5 @@
-import ./samples { pool_in_whelks, shell }
+import ./samples { Day, planned_summer, pool_in_whelks, shell }
+import ./summer { Summer, Visit }
 
 test "each crab that stays has its own reason" {
   var pool =
@@ -18,4 +19,27 @@ test "of several vacancies, a reason names the best or the nearest" {
   outcome = exchange.run(pool, find, 1)
   expect reason(outcome, :barnaby) == :best_offer(9)
   expect reason(outcome, :marge) == :too_small(11)
+}
+
+// Presses Feed until the crab would move, as a player would, and counts the snacks.
+fn feed_until_it_moves(take season: Summer, crab: Crab) -> Int? {
+  for eaten in 1..=season.snacks_left() {
+    season.feed(crab)
+    if season.outcome() is some(outcome) and outcome.has_moved(crab) { return eaten }
+  }
+
+  none
+}
+
+test "a crab is asked to grow by just what it takes to move it" (
+  seed: Int,
+  days: [Day; 12],
+  visit: Visit,
+) {
+  season = planned_summer(seed, days, visit)
+  for crab in Crab.all {
+    if season.reason_to_stay(crab) is some(:too_small(asked)) {
+      expect feed_until_it_moves(season, crab) == asked
+    }
+  }
 }

@@ -7,6 +7,7 @@ import ./exchange { Exchange }
 import ./nature
 import ./plans { Best, Plan, Score, snacks_per_visit }
 import ./pool { Pool, ShellId }
+import ./staying { Reason }
 
 pub const visits_per_summer = 12
 
@@ -101,6 +102,25 @@ pub fn Summer.outcome(self) -> Exchange? {
   }
 
   Plan { snacks: @snacks, find: try @choice }.outcome(@morning, @visit)
+}
+
+// Why a crab stays out of that exchange. Returns none if it moves, or if no find is chosen.
+pub fn Summer.reason_to_stay(self, crab: Crab) -> Reason? {
+  outcome = try @outcome()
+  if outcome.has_moved(crab) { none } else { staying.reason(outcome, crab) }
+}
+
+// Feeding a crab the snacks that its row asks for makes it move, and feeding it fewer doesn't.
+pub proof fn advice_comes_true(summer: Summer, crab: Crab) {
+  claim if not summer.is_settled() and summer.reason_to_stay(crab) returns some(:too_small(asked)) {
+    1 <= asked <= summer.snacks_left()
+      and every given in 1..=asked { moves_if_fed(summer, crab, given) == (given == asked) }
+  }
+}
+
+spec fn moves_if_fed(summer: Summer, crab: Crab, snacks: Size) -> Bool {
+  fed = Summer { ..summer, snacks: summer.snacks + List.filled(snacks, crab) }
+  fed.outcome() is some(outcome) and outcome.has_moved(crab)
 }
 
 pub fn Summer.fed_pool(self) -> Pool {
