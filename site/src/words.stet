@@ -57,6 +57,7 @@ pub fn excuse(reason: Reason) -> Text {
     :beaten_by(rival) => "{rival.title} picks first"
     :best_offer(hearts) => "best offer is ♥{hearts}"
     :too_small(millimeters) => "must grow {millimeters} mm"
+    :nothing_fits => "nothing fits"
     :too_large => "nothing big enough"
   }
 }

@@ -12,6 +12,7 @@ test excuse {
   :beaten_by(:otis) => "Otis picks first"
   :best_offer(7)    => "best offer is ♥7"
   :too_small(2)     => "must grow 2 mm"
+  :nothing_fits     => "nothing fits"
   :too_large        => "nothing big enough"
 }
 

@@ -1,16 +1,17 @@
 // Why a crab was left out of a chain, which tells the player what a snack might change.
 import ./crabs { Crab }
 import ./exchange { Exchange }
-import ./opinions { max_room }
 
 pub type Reason =
   | beaten_by(Crab)
   | best_offer(hearts: Int)
-  | too_small(millimeters: Int)
+  | too_small(millimeters: Size)
+  | nothing_fits
   | too_large
 
-// This is for a crab that didn't move.
-pub fn reason(outcome: Exchange, crab: Crab) -> Reason {
+// This is for a crab that didn't move. `snacks_needed` is how many more would move it, if any
+// would.
+pub fn reason(outcome: Exchange, crab: Crab, snacks_needed: Size?) -> Reason {
   // A crab is never told that it lost a shell to one that's behind it in the line.
   claim if not outcome.has_moved(crab) and result is :beaten_by(rival) {
     outcome.before.outranks(rival, crab)
@@ -27,7 +28,6 @@ pub fn reason(outcome: Exchange, crab: Crab) -> Reason {
     return :best_offer(best.hearts)
   }
 
-  nearest =
-    offers.filter(offer => offer.fit == :huge).min_by(offer => offer.room) else return :too_large
-  :too_small(nearest.room - max_room)
+  if not offers.any(offer => offer.fit == :huge) { return :too_large }
+  :too_small(snacks_needed else return :nothing_fits)
 }

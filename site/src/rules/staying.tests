@@ -6,19 +6,23 @@ test "each crab that stays has its own reason" {
     pool_in_whelks([90, 80, 79, 78, 72, 40, 30, 20, 10], [90, 5, 6, 78, 72, 40, 30, 20, 10])
   find = pool.add_shell(shell(80))
   outcome = exchange.run(pool, find, 1)
-  expect reason(outcome, :duchess) == :too_large
-  expect reason(outcome, :marge) == :beaten_by(:barnaby)
-  expect reason(outcome, :otis) == :best_offer(8)
-  expect reason(outcome, :clem) == :too_small(2)
+
+  // These three are given even if a snack would help.
+  snacks_needed = each(none, some(1))
+  expect reason(outcome, :duchess, snacks_needed) == :too_large
+  expect reason(outcome, :marge, snacks_needed) == :beaten_by(:barnaby)
+  expect reason(outcome, :otis, snacks_needed) == :best_offer(8)
+  expect reason(outcome, :clem, none) == :nothing_fits
+  expect reason(outcome, :clem, 3) == :too_small(3)
 }
 
-test "of several vacancies, a reason names the best or the nearest" {
+test "of several vacancies, a reason names the best" {
   var pool =
     pool_in_whelks([90, 85, 70, 60, 50, 40, 30, 20, 10], [87, 85, 70, 60, 50, 40, 30, 20, 10])
   find = pool.add_shell(shell(90))
   outcome = exchange.run(pool, find, 1)
-  expect reason(outcome, :barnaby) == :best_offer(9)
-  expect reason(outcome, :marge) == :too_small(11)
+  expect reason(outcome, :barnaby, none) == :best_offer(9)
+  expect reason(outcome, :marge, none) == :nothing_fits
 }
 
 // Presses Feed until the crab would move, as a player would, and counts the snacks.
@@ -38,8 +42,10 @@ test "a crab is asked to grow by just what it takes to move it" (
 ) {
   season = planned_summer(seed, days, visit)
   for crab in Crab.all {
-    if season.reason_to_stay(crab) is some(:too_small(asked)) {
-      expect feed_until_it_moves(season, crab) == asked
+    match season.reason_to_stay(crab) {
+      some(:too_small(asked)) => expect feed_until_it_moves(season, crab) == asked
+      some(:nothing_fits) => expect feed_until_it_moves(season, crab) is none
+      else => {}
     }
   }
 }
