@@ -122,3 +122,22 @@ test "the advice is what it takes to move, which can be more than it takes to ca
   for _ in 0..3 { tab.click("Feed Otis") }
   expect tab.count(css("#member-otis .arrow")) == 1 and text(tab, "#sum").ends_with("= 15 pearls")
 }
+
+test "Tab shows a home's tooltip even if it has to scroll the page" {
+  set_time_limit(120s)
+  (width, height, presses, tip) = each(
+    (1280, 720, 17, "Amber Bubble: bursting 0 + narrow 1"),
+    (390, 600, 5, "Sky Moon Snail: tight 2"),
+  )
+  tab = open_tab("/")
+  tab.resize(width, height)
+  tab.focus("Hint")
+  for _ in 0..presses {
+    tab.press("tab")
+    test_tabs.wait(1s)
+  }
+
+  // Asking for a box moves the test to Chromium. The simulated browser never scrolls.
+  expect 0.0 <= tab.bounding_box(css(".home:focus")).y < F64(height)
+  expect tab.texts(test_tabs.role(:tooltip)) == [tip]
+}
