@@ -90,6 +90,31 @@ test "whatever a tooltip tells the mouse, Tab can find out too" {
   }
 }
 
+test "in a window of any size, Tab shows the tooltip of whatever it reaches, going either way" {
+  set_time_limit(120s)
+  (width, height) = each((1280, 720), (390, 600), (320, 240), (1100, 400))
+  tab = open_tab("/")
+  tab.resize(width, height)
+  tab.click("Sky Miter")
+  tab.focus("Hint")
+  var reached = 0
+  for key in ["tab", "shift+tab"] {
+    for _ in 0..24 {
+      tab.press(key)
+      wait(400ms)
+      tip = tab.attribute(css(":focus"), "data-tip")
+      expect tab.texts(role(:tooltip)).first() == tip
+      if tip is none { continue }
+      box = tab.bounding_box(role(:tooltip))
+      expect 0.0 <= box.x <= F64(width) - box.width and 0.0 <= box.y <= F64(height) - box.height
+      reached += 1
+    }
+  }
+
+  // There are nine homes, and six more that crabs would move to.
+  expect reached == 2 * 15
+}
+
 test "random clicking never breaks the page" {
   set_time_limit(120s)
   tab = open_tab("/")
