@@ -95,6 +95,7 @@ test "in a window of any size, Tab shows the tooltip of whatever it reaches, goi
   (width, height) = each((1280, 720), (390, 600), (320, 240), (1100, 400))
   tab = open_tab("/")
   tab.resize(width, height)
+  tab.set_frame_rate(10)
   tab.click("Sky Miter")
   tab.focus("Hint")
   var reached = 0

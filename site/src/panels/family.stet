@@ -75,15 +75,27 @@ view Likes(crab: Crab) {
   </p>
 }
 
+fn has_keyboard_focus() -> Bool { not Window.find(":focus-visible", "").is_empty() }
+
 view Home(crab: Crab, id: ShellId) {
   live shell = game.family.shells[id]
   live opinion = game.family.opinion(crab, id)
+  live tip = "{@shell.title()}: {words.reasoning(crab, @shell, @opinion)}"
+
+  // Tab may scroll the page to get here, and a scroll hides any tooltip. The browser reports it in
+  // the next frame, so the tip is held back until that's over.
+  action hold_tip() {
+    restart if running
+
+    for _ in 0..2 { _ = await Window.next_frame() }
+  }
 
   <div
     class="home"
     tabindex="0"
     class.cramped={not @opinion.fit.is_comfy}
-    data-tip="{@shell.title()}: {words.reasoning(crab, @shell, @opinion)}"
+    data-tip={if hold_tip.running { none } else { @tip }}
+    on.focus={if has_keyboard_focus() { hold_tip() }}
   >
     <shell_art.Portrait shell={@shell}/>
     <span>
