@@ -19,6 +19,9 @@ claim before game.start_over() {
   dialog.confirm returned true or game.has_history() returned false
 }
 
+// Nothing else can write the save, apart from a step of play, which keeps the summer.
+claim never uses Storage.set except [game.start_over, game.play]
+
 live tableau = match (game.outcome, game.cue) {
   (some(outcome), some(cue)) => choreography.tableau_at(outcome, cue)
   else => poses.at_rest(game.family)

@@ -4,7 +4,7 @@ import widgets/dialog
 import widgets/toasts
 import ./rules/crabs { Crab }
 import ./rules/pool { ShellId }
-import ./rules/summer { Entry, Summer }
+import ./rules/summer { Entry, Step, Summer }
 import ./stage/script { Cue }
 
 // Everyone's first summer is the same one, so friends can compare their pearls.
@@ -44,6 +44,9 @@ pub live log: List<Entry> = if play_show.running {
 
 pub live pearls = @log.sum(entry => entry.score.pearls())
 
+// Apart from starting over, this is the only way to change the save (see the claims in app.stet).
+fn play(step: Step) -> ignorable Bool { @save.change(it => it.play(step)) }
+
 pub fn snacks_for(crab: Crab) -> Size { @season.snacks.count(eater => eater == crab) }
 
 pub fn feed(crab: Crab) {
@@ -51,14 +54,14 @@ pub fn feed(crab: Crab) {
     toasts.show("That's all three snacks. Undo one to feed someone else.")
   }
 
-  @save.change(it => it.feed(crab))
+  play(:feed(crab))
 }
 
-pub fn take_back_snack(crab: Crab) { @save.change(it => it.take_back_snack(crab)) }
-pub fn choose(find: ShellId) { @save.change(it => it.choose(find)) }
+pub fn take_back_snack(crab: Crab) { play(:take_back_snack(crab)) }
+pub fn choose(find: ShellId) { play(:choose(find)) }
 
 pub fn bring_home() {
-  if not @save.change(it => it.bring_home()) { return }
+  if not play(:bring_home) { return }
   Window.scroll_into_view("scene")
   if not Window.matches_media("(prefers-reduced-motion: reduce)") { play_show() }
 }
@@ -109,5 +112,5 @@ fn start_over() {
 }
 
 pub fn turn_tide() {
-  if @save.change(it => it.turn_tide()) { Window.focus("beach") }
+  if play(:turn_tide) { Window.focus("beach") }
 }

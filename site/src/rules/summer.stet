@@ -183,6 +183,21 @@ pub fn Summer.best(self) -> Best {
   plans.best(@morning, @finds) else panic("there's always a find on the beach")
 }
 
+pub type Step = feed(Crab) | take_back_snack(Crab) | choose(ShellId) | bring_home | turn_tide
+
+// Returns false if the find can't come home, or the tide can't turn.
+pub fn Summer.play(edit self, step: Step) -> Bool {
+  match step {
+    :feed(crab) => @feed(crab)
+    :take_back_snack(crab) => @take_back_snack(crab)
+    :choose(find) => @choose(find)
+    :bring_home => return @bring_home()
+    :turn_tide => return @turn_tide()
+  }
+
+  true
+}
+
 pub fn Summer.feed(edit self, crab: Crab) {
   claim identical(self, Summer { ..old self, snacks: @snacks })
   claim if @is_settled() { identical(self, old self) }
