@@ -15,7 +15,7 @@ import ./stage/poses
 import ./stage/scene { Scene }
 
 // A summer that has been played is erased only after the player says yes.
-claim before game.start_over() {
+claim before game.start_over(_) {
   dialog.confirm returned true or game.has_history() returned false
 }
 
@@ -42,7 +42,7 @@ view Page() {
       </div>
       <Family/>
     </div>
-    <Notebook/>
+    <Notebook key={game.replays}/>
     <dialog.ConfirmDialog/>
     <toasts.ToastList/>
     <tooltips.Tooltips/>
@@ -51,7 +51,7 @@ view Page() {
 
 view Today() {
   if not game.season.is_settled() {
-    <Beach key={(game.season.seed, game.season.visit)}/>
+    <Beach key={(game.season.seed, game.season.visit, game.replays)}/>
   } else if game.outcome is some(outcome) and game.cue is some(cue) {
     <Commentary outcome={outcome} cue={cue}/>
   } else if game.outcome is some(outcome) and game.log.last() is some(entry) {

@@ -82,12 +82,20 @@ action play_show() {
 
 pub fn end_show() { play_show.stop() }
 
-pub action ask_to_start_over() {
+pub table Start | question: Str {
+  new_summer    | "Start a new summer?"
+  first_summer  | "Replay the first summer?"
+}
+
+// A replay can land on the very visit that's showing, so views use this to tell that it's fresh.
+pub var replays = 0
+
+pub action ask_to_start_over(start: Start) {
   skip if running
 
   if has_history() {
     is_sure = await dialog.confirm(
-      "Start a new summer?",
+      start.question,
       detail: "This summer's pearls and heirlooms will be lost.",
       accept: "Start over",
       decline: "Keep this one",
@@ -96,7 +104,7 @@ pub action ask_to_start_over() {
     if not is_sure { return }
   }
 
-  start_over()
+  start_over(start)
 }
 
 // Whether the saved summer has any pearls or heirlooms to lose, even from another tab's play.
@@ -105,9 +113,16 @@ fn has_history() -> Bool {
   not @season.log.is_empty()
 }
 
-fn start_over() {
+fn start_over(start: Start) {
   end_show()
-  @save.set(Summer(Random.below(1_000_000)))
+  match start {
+    :new_summer => @save.set(Summer(Random.below(1_000_000)))
+    :first_summer => {
+      @save.set(Summer(first_seed))
+      @replays += 1
+    }
+  }
+
   Window.focus("beach")
 }
 

@@ -4,3 +4,4 @@ dl { display: flex; gap: 1.5rem; margin: 0; }
 dt { color: var(--gold); }
 dd { margin: 0; font-size: 1.7rem; font-weight: 700; line-height: 1.2; }
 #treasure { display: flex; align-items: center; gap: 0.6rem; max-width: 17rem; --portrait: 4.2rem; }
+.again { display: grid; gap: 0.4rem; }

@@ -33,6 +33,11 @@ pub view Farewell() {
         "The family heirloom is the {shell.title()}, which has housed {heirloom.crab_count().with_noun("crab", "crabs")}."
       </p>
     }
-    <button class="primary" on.click={game.ask_to_start_over()}>"Play another summer"</button>
+    <div class="again">
+      <button class="primary" on.click={game.ask_to_start_over(:new_summer)}>
+        "Play another summer"
+      </button>
+      <button on.click={game.ask_to_start_over(:first_summer)}>"Replay the first summer"</button>
+    </div>
   </section>
 }

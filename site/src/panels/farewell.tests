@@ -5,6 +5,8 @@ import ../rules/summer { Summer }
 
 with test_tabs
 
+const replay = "Replay the first summer"
+
 fn column(tab: BrowserTab, number: Int) -> List<Int> {
   tab.texts(css("tbody tr > :nth-child({number})")).filter_map(cell => cell.to_int())
 }
@@ -71,8 +73,14 @@ test "a summer is only given up after a question, even during its last show or o
   tab.click(css(".find:first-child input"))
   tab.click("Bring it home")
   played = tab.stored(:local, "summer")
-  (is_skipped, button) =
-    each((false, "New summer"), (true, "New summer"), (true, "Play another summer"))
+  (is_skipped, button) = each(
+    (false, "New summer"),
+    (true, "New summer"),
+    (true, "Play another summer"),
+    (false, replay),
+    (true, css(".tools button", text: replay)),
+    (true, css(".farewell button", text: replay)),
+  )
   if is_skipped { tab.click("Skip") }
   tab.click(button)
   expect text(tab, "#visit") == "Visit 12 of 12"
@@ -83,9 +91,11 @@ test "a summer is only given up after a question, even during its last show or o
 test "a tab that hasn't heard of another's summer still asks before erasing it" {
   tab = open_tab("/")
   tab.store(:local, "summer", last_morning(), is_heard: false)
-  tab.click("New summer")
+  (button, question) =
+    each(("New summer", "Start a new summer?"), (replay, "Replay the first summer?"))
+  tab.click(button)
   expect tab.stored(:local, "summer") == last_morning()
-  expect tab.is_visible("Start a new summer?")
+  expect tab.is_visible(question)
 }
 
 test "visits that a full browser couldn't save are asked about too, and kept after a no" {
@@ -94,7 +104,7 @@ test "visits that a full browser couldn't save are asked about too, and kept aft
   tab.set_storage_full(true)
   bring_home(tab, "Sky Miter")
   pearls = text(tab, "#pearls")
-  tab.click("New summer")
+  tab.click(each("New summer", replay))
   tab.click("Keep this one")
   expect text(tab, "#pearls") == pearls and pearls != "0 pearls"
 }
@@ -110,4 +120,51 @@ test "a new summer forgets a show that's playing, and a hint" {
   tab.click("Hint")
   tab.click("New summer")
   expect text(tab, "#hint") == ""
+}
+
+test "the first summer is replayed only after a yes, and then goes as it did before" {
+  tab = open_tab("/")
+  bring_home(tab, "Sky Miter")
+  played = tab.stored(:local, "summer")
+  tab.click(replay)
+  if each(false, true) { tab.click("Keep this one") } else { tab.press("escape") }
+  expect text(tab, "#pearls") == "13 pearls"
+  tab.reload()
+  expect text(tab, "#pearls") == "13 pearls" and tab.stored(:local, "summer") == played
+
+  tab.click(replay)
+  tab.click("Start over")
+  expect text(tab, "#visit, #pearls") == "Visit 1 of 12 | 0 pearls"
+  expect text(tab, ".find strong") == "Indigo Bubble | Indigo Conch | Sky Miter"
+  bring_home(tab, "Sky Miter")
+  expect tab.stored(:local, "summer") == played
+  tab.click("Let the tide turn")
+  tab.click("Rose Turban")
+  expect text(tab, "#member-fitz .staying small") == "must grow 2 mm"
+  tab.click("Feed Fitz")
+  tab.click("Feed Fitz")
+  expect text(tab, "#sum").ends_with("= 11 pearls")
+}
+
+test "with no find home, a replay starts at once, and looks just as it does to a newcomer" {
+  tab = open_tab("/")
+  newcomer = tab.screen()
+  if each(false, true) { tab.click("New summer") }
+  for step in [css(".find:first-child input"), "Feed Pip", "Hint", "Another hint", "Logbook"] {
+    tab.click(step)
+  }
+
+  tab.click(replay)
+  expect tab.screen() == newcomer and tab.is_enabled("Hint") and tab.is_focused(css("#beach"))
+  expect tab.stored(:local, "summer") == json.encode(Summer(7))
+}
+
+test "the summing-up offers a replay too" {
+  tab = open_tab("/")
+  newcomer = tab.screen()
+  tab.store(:local, "summer", last_morning())
+  bring_home(tab, css(".find:first-child input"))
+  tab.click(css(".farewell button", text: replay))
+  tab.click("Start over")
+  expect tab.screen() == newcomer
 }

@@ -28,7 +28,10 @@ pub view Masthead() {
     <p id="pearls"><span class="pearl"></span>{game.pearls.with_noun("pearl", "pearls")}</p>
     <div class="tools">
       <button class="ghost" on.click={@shows_guide = true}>"How to play"</button>
-      <button class="ghost" on.click={game.ask_to_start_over()}>"New summer"</button>
+      <button class="ghost" on.click={game.ask_to_start_over(:new_summer)}>"New summer"</button>
+      <button class="ghost" on.click={game.ask_to_start_over(:first_summer)}>
+        "Replay the first summer"
+      </button>
       <button
         class="ghost icon"
         aria-label="Sound"

@@ -8,9 +8,9 @@ table Chapter | title: Str {
   logbook     | "Logbook"
 }
 
-var chapter = Chapter.heirlooms
-
 pub view Notebook() {
+  var chapter = Chapter.heirlooms
+
   <div id="notebook">
     <tabs.Tabs
       id="chapters"
