@@ -2,22 +2,18 @@
 import ../art/shell_art
 import ../game
 import ../rules/heirlooms
-
-// Choosing finds at random earns about 125 pearls, and the best plan on every visit about 185.
-fn rank(pearls: Int) -> Literal {
-  if pearls >= 180 { return "Keeper of the Tides" }
-  if pearls >= 160 { return "Shell Broker" }
-  if pearls >= 130 { "Friend of the Family" } else { "Beachcomber" }
-}
-
-expect rank(129) == "Beachcomber" and rank(130) == "Friend of the Family"
-expect rank(160) == "Shell Broker" and rank(180) == "Keeper of the Tides"
+import ../rules/ranks
 
 pub view Farewell() {
   <section class="panel farewell" aria-labelledby="rank">
     <div>
       <p>"Summer is over. The crabs name you"</p>
-      <h2 id="rank" tabindex="-1" autofocus>{rank(game.pearls)}</h2>
+      <h2 id="rank" tabindex="-1" autofocus>{ranks.rank_for(game.pearls).title}</h2>
+      if ranks.shortfall(game.pearls) is some(short) {
+        <p id="next-rank">
+          "You were {short.pearls.with_noun("pearl", "pearls")} short of {short.rank.title}."
+        </p>
+      }
     </div>
     <dl>
       <div><dt>"Pearls"</dt><dd>"{game.pearls}"</dd></div>

@@ -168,3 +168,33 @@ test "the summing-up offers a replay too" {
   tab.click("Start over")
   expect tab.screen() == newcomer
 }
+
+// A finished summer, whose earlier scores have been edited to come to this many pearls.
+fn summer_worth(pearls: Int) -> Text {
+  var season = summer.from_save(last_morning()) else panic("it was refused")
+  season.choose(season.finds[0])
+  expect season.bring_home()
+  var entries = List<Text>(), owed = pearls - season.log[11].score.pearls()
+  for entry in season.log[..11] {
+    share = min(owed, 18)
+    score = "\{\"moved\":{share / 2},\"comfy\":{share - share / 2}}"
+    entries.push("\{\"find\":{entry.find},\"score\":{score},\"best\":18}")
+    owed -= share
+  }
+
+  saved = json.encode(season)
+  last_entry = saved.split_text(`{"find":`).list()[12]
+  saved.cut_text(`"log":[`).0 + `"log":[` + entries.join(",") + `,{"find":` + last_entry
+}
+
+test "the summing-up says how far off the next rank was, if there is one" {
+  (pearls, verdict) = each(
+    (129, "Beachcomber | You were 1 pearl short of Friend of the Family."),
+    (155, "Friend of the Family | You were 5 pearls short of Shell Broker."),
+    (160, "Shell Broker | You were 20 pearls short of Keeper of the Tides."),
+    (180, "Keeper of the Tides"),
+  )
+  tab = open_tab("/")
+  tab.store(:local, "summer", summer_worth(pearls))
+  expect text(tab, "#pearls, #rank, #next-rank") == "{pearls} pearls | {verdict}"
+}

@@ -6,4 +6,5 @@ ul { display: grid; grid-template-columns: repeat(auto-fit, minmax(7.4rem, 1fr))
 ul li { display: grid; justify-items: center; align-content: start; margin: 0; text-align: center; --portrait: 3.6rem; }
 small { color: var(--faded); font-size: 0.72rem; }
 .fits li { padding: 0.35rem; border-radius: var(--radius); background: var(--blush); }
+.ranks li { padding: 0.35rem; border-radius: var(--radius); background: var(--sunlight); }
 .fits .comfy { background: var(--shallows); }

@@ -2,6 +2,7 @@
 import widgets/dialog
 import ../art/shell_art
 import ../rules/opinions { Fit }
+import ../rules/ranks { Rank }
 import ../rules/shells { Shell, Species, Tint }
 import ../words
 
@@ -33,6 +34,13 @@ pub view Guide(on.close) {
         "You earn a pearl for each crab that moves, and one for each that ends up with room. Then the tide turns, and everyone grows 2 or 3 mm, or 1 mm if they're bursting."
       </li>
     </ol>
+    <h3>"Ranks"</h3>
+    <p>"After twelve visits, the crabs name you by your pearls."</p>
+    <ul class="ranks">
+      for rank in Rank.all {
+        <li><b>"{rank.title} "</b><small>"{rank.threshold} pearls or more"</small></li>
+      }
+    </ul>
     <h3>"What a crab prefers"</h3>
     <p>
       "A crab moves only into a snug or roomy shell, and only for more hearts than it has at home. Up to six hearts come from the fit."

@@ -8,3 +8,12 @@ test "the guide gives the hearts for each fit, and Escape closes it" with test_t
   tab.press("escape")
   expect text(tab, ".fits .comfy") == ""
 }
+
+test "the guide lists the pearls that each rank takes" with test_tabs {
+  tab = open_tab("/")
+  tab.click("How to play")
+  expect text(tab, ".ranks b")
+    == "Beachcomber | Friend of the Family | Shell Broker | Keeper of the Tides"
+  expect text(tab, ".ranks small")
+    == "0 pearls or more | 130 pearls or more | 160 pearls or more | 180 pearls or more"
+}
