@@ -1,4 +1,4 @@
-import test_tabs { BrowserTab, becomes_true, css, open_tab }
+import test_tabs { BoundingBox, BrowserTab, becomes_true, css, open_tab, wait }
 import ../helpers { bring_home, text }
 
 with test_tabs
@@ -35,4 +35,50 @@ test "after the tide, each crab is labeled with its own growth" {
   after = numbers(tab, ".who .size")
   expect numbers(tab, ".gain") == List.filled_by(9, i => after[i] - before[i])
   expect Set.of(numbers(tab, ".gain")).size > 1
+}
+
+fn boxes(tab: BrowserTab, selector: Str) -> List<BoundingBox> {
+  target = css("#scene :is({selector})")
+  if tab.count(target) == 0 { [] } else { tab.bounding_boxes(target) }
+}
+
+fn expect_nothing_hidden(tab: BrowserTab) {
+  crabs = boxes(tab, ".crab")
+
+  // A face is a mouth and two eyes.
+  features = boxes(tab, ".cheek + .mouth, .eye")
+  expect crabs.size == 9 and features.size == 27
+  for i, feature in features {
+    for j, crab in crabs { expect j == i / 3 or not crab.overlaps(feature) }
+  }
+
+  labels = boxes(tab, ".name, .remark")
+  bodies = boxes(tab, ".body")
+  for i, label in labels {
+    expect not (features + bodies + labels[..i]).any(other => other.overlaps(label))
+  }
+}
+
+test "every face, name and bubble is in the clear, all through the inspection and the line-up" {
+  set_time_limit(120s)
+  tab = open_tab("/")
+  tab.resize(each(1280, 390), 800)
+  tab.set_frame_rate(10)
+  for step in ["Indigo Bubble", "Feed Fitz", "Bring it home"] { tab.click(step) }
+
+  // These looks include those at 2.5 and 3.5 seconds.
+  wait(1300ms)
+  var speakers = 0
+  for _ in 0..29 {
+    wait(200ms)
+    expect_nothing_hidden(tab)
+    speakers = max(speakers, tab.count(css(".remark")))
+  }
+
+  expect speakers == 9 and tab.count(css(".name")) == 9
+  expect text(tab, "#caption") == "They line up by size…"
+
+  // The whole show takes 13.54 seconds.
+  wait(6600ms)
+  expect text(tab, "#pearls") == "18 pearls"
 }
