@@ -1,5 +1,5 @@
 import ../rules/pool { Pool }
-import ../rules/samples { Lodger }
+import ../rules/samples { Day, Lodger }
 import ../rules/summer { Summer }
 
 fn outcome_on(seed: Int, visits: Int) -> Exchange {
@@ -131,4 +131,86 @@ test "the leftover, and no other shell, floats out of the picture" (seed: Int) {
   shells = tableau_at(outcome, Cue { act: :dispersing, elapsed: 1.0, length: 1.0 }).shells
   expect shells.filter(shell => shell.spot.lift > shell.spot.y).map(shell => shell.id)
     == [outcome.leftover]
+}
+
+// A part of the picture, measured from the drawings. Words are at their largest, as on a phone.
+data Area { left: F64, right: F64, top: F64, bottom: F64 }
+
+fn Area.placed(self, x: F64, y: F64, scale: F64) -> Area {
+  Area {
+    left: x + @left * scale,
+    right: x + @right * scale,
+    top: y + @top * scale,
+    bottom: y + @bottom * scale,
+  }
+}
+
+fn Area.overlaps(self, other: Area) -> Bool {
+  @left < other.right and other.left < @right and @top < other.bottom and other.top < @bottom
+}
+
+const whole_crab = Area { left: -54.0, right: 21.0, top: -63.0, bottom: 4.0 }
+const face = Area { left: -34.0, right: -1.0, top: -61.0, bottom: -16.0 }
+
+fn part_of(pose: CrabPose, part: Area) -> Area {
+  part.placed(pose.spot.x, pose.spot.y - pose.spot.lift, pose.spot.scale)
+}
+
+fn name_of(pose: CrabPose) -> Area? {
+  half = 8.0 * F64(pose.crab.title.size)
+  Area { left: -half, right: half, top: 10.0, bottom: 36.0 }.placed(
+    pose.spot.x, pose.spot.y, pose.name_scale,
+  )
+}
+
+fn bubble_of(pose: CrabPose) -> Area? {
+  half = 10.0 + 4.4 * F64((try pose.remark).char_count())
+  Area { left: -half, right: half, top: -38.0, bottom: -8.0 }.placed(
+    pose.spot.x - 16.0 * pose.spot.scale,
+    pose.spot.y - 66.0 * pose.spot.scale,
+    1.15,
+  )
+}
+
+fn expect_a_clear_view(outcome: Exchange) {
+  var seconds = 0.0
+  while script.cue_at(seconds, outcome.moves.size) is some(cue) {
+    seconds += 0.02
+    if cue.act is not (:inspecting | :lining_up) { continue }
+    crabs = tableau_at(outcome, cue).crabs
+    for pose in crabs {
+      hiders = crabs.filter(other => part_of(other, whole_crab).overlaps(part_of(pose, face)))
+      expect hiders.map(other => other.crab) == [pose.crab]
+      expect pose.name_scale >= 0.8
+    }
+
+    labels = crabs.filter_map(name_of) + crabs.filter_map(bubble_of)
+    for i, label in labels {
+      expect 0.0 <= label.left
+        and label.right <= 1000.0
+        and 0.0 <= label.top
+        and label.bottom <= 500.0
+      expect not labels[..i].any(other => other.overlaps(label))
+      expect not crabs.any(pose => part_of(pose, whole_crab).overlaps(label))
+    }
+  }
+}
+
+test "nothing hides a face, a name or a bubble, on any visit" (
+  seed: Int,
+  days: [Day; 12],
+  visit: summer.Visit,
+) {
+  expect_a_clear_view(samples.planned_summer(seed, days, visit).outcome() else panic("no find"))
+}
+
+test "nor when one crab has had every snack of the summer" (seed: Int, glutton: Crab, pick: u8) {
+  days = [Day { snacks: [some(glutton); 3], pick }; 12]
+  expect_a_clear_view(samples.planned_summer(seed, days, 12).outcome() else panic("no find"))
+}
+
+test "nor when the crabs line up in any order" (lodgers: [Lodger; 9], stray: Lodger) {
+  var crowd = samples.crowded_pool(lodgers)
+  find = crowd.add_shell(samples.shell(stray.shell_size, species: stray.species))
+  expect_a_clear_view(exchange.run(crowd, find, 1))
 }
