@@ -3,24 +3,25 @@
 import math { pi }
 import ../rules/crabs { Crab }
 import ../rules/exchange { Exchange }
-import ../rules/pool { ShellId }
-import ./poses { CrabPose, Spot, Tableau }
+import ../rules/pool { Pool, ShellId }
+import ./parade
+import ./poses { CrabPose, Remark, Spot, Tableau }
 import ./script { Cue }
 import ./voices
 
-const clearing = Spot { x: 455.0, y: 372.0 }
+const middle_x = 455.0
 const line_width = 940.0
 const width_in_line = 114.0
 
 pub fn tableau_at(outcome: Exchange, cue: Cue) -> Tableau {
   pool = outcome.before
   cast = [outcome.find] + pool.line_up().map(crab => pool.home_of(crab))
-  line = line_spots(cast.map(id => poses.scale_for(pool.shells[id].size, pool)))
+  line = line_spots(cast.map(id => room_in_line(pool, id)))
   var spots = Map<ShellId, Spot>()
   for place, id in cast {
     start = match pool.resident(id) {
-      some(crab) => inspecting(crab, place - 1, cue)
-      none => sinking(cue)
+      some(crab) => parade.marcher(pool, crab, cue).spot
+      none => sinking(parade.find_spot(pool), cue)
     }
 
     spots[id] =
@@ -31,6 +32,13 @@ pub fn tableau_at(outcome: Exchange, cue: Cue) -> Tableau {
     crabs: Crab.all.map(crab => pose_of(crab, outcome, spots, cue)),
     shells: cast.map(id => poses.shell_pose(pool, id, spots[id])),
   }
+}
+
+// A place in the line fits its shell, and also a crab that's far too big for that, and its name.
+fn room_in_line(pool: Pool, id: ShellId) -> F64 {
+  shell_scale = poses.scale_for(pool.shells[id].size, pool)
+  crab = pool.resident(id) else return shell_scale
+  max(shell_scale, max(0.6 * poses.crab_scale(pool, crab, id), 0.175 * F64(crab.title.size)))
 }
 
 // The line is drawn from as far back as it takes to fit everyone in.
@@ -46,19 +54,9 @@ fn line_spots(scales: [F64]) -> List<Spot> {
   spots
 }
 
-fn sinking(cue: Cue) -> Spot {
+fn sinking(landing: Spot, cue: Cue) -> Spot {
   height = (1.0 - cue.progress(:sinking)).powi(2)
-  Spot { ..clearing, x: clearing.x + 40.0 * (height * 7.0).sin(), lift: 400.0 * height }
-}
-
-// A crab backs away as the find comes down, and then darts in for a look when its turn comes.
-fn inspecting(crab: Crab, place: Int, cue: Cue) -> Spot {
-  haunt = poses.haunt_of(crab)
-  side = (haunt.x - clearing.x).sign()
-  ringside = Spot { ..haunt, x: clearing.x + side * 115.0 + 0.74 * (haunt.x - clearing.x) }
-  up_close = Spot { x: clearing.x + 10.0 + side * 85.0, y: (haunt.y + 3.0 * clearing.y) / 4.0 }
-  nearness = 1.0 - (2.0 * cue.inspection_progress(place) - 1.0).abs()
-  haunt.toward(ringside, cue.progress(:sinking)).toward(up_close, nearness)
+  Spot { ..landing, x: landing.x + 40.0 * (height * 7.0).sin(), lift: 400.0 * height }
 }
 
 // A shell goes home with its new tenant, or else floats away.
@@ -67,7 +65,7 @@ fn leaving(spot: Spot, tenant: Crab?, cue: Cue) -> Spot {
     some(crab) => spot.toward(poses.haunt_of(crab), cue.progress(:dispersing))
     none => {
       drift = (cue.progress(:cheering) + cue.progress(:dispersing)) / 2.0
-      spot.toward(Spot { ..spot, x: (spot.x + clearing.x) / 2.0, lift: 430.0 }, drift)
+      spot.toward(Spot { ..spot, x: (spot.x + middle_x) / 2.0, lift: 430.0 }, drift)
     }
   }
 }
@@ -94,19 +92,28 @@ fn pose_of(crab: Crab, outcome: Exchange, spots: Map<ShellId, Spot>, cue: Cue) -
     home = move.to
   }
 
-  CrabPose {
-    ..poses.crab_pose(pool, crab, home, spots[home]),
-    is_walking: cue.act is not (:rushing | :cheering),
-    remark: remark_of(crab, home, outcome, cue),
+  pose = poses.crab_pose(pool, crab, home, spots[home])
+  match cue.act {
+    :sinking | :inspecting => in_parade(pose, outcome, cue)
+    :lining_up | :dispersing => CrabPose { ..pose, is_walking: true }
+    :rushing | :cheering if home != pool.home_of(crab) => {
+      y = pose.spot.y - poses.head_height * pose.spot.scale
+      CrabPose { ..pose, remark: Remark { text: "♥{pool.opinion(crab, home).hearts}", y } }
+    }
+    else => pose
   }
 }
 
-fn remark_of(crab: Crab, home: ShellId, outcome: Exchange, cue: Cue) -> Text? {
+// Only a crab that's standing in a row has room for its name.
+fn in_parade(pose: CrabPose, outcome: Exchange, cue: Cue) -> CrabPose {
   pool = outcome.before
-  match cue.act {
-    :inspecting if cue.inspection_progress(try pool.line_up().find(crab)) > 0.7 =>
-      voices.verdict(pool, crab, outcome.find)
-    :rushing | :cheering if home != pool.home_of(crab) => "♥{pool.opinion(crab, home).hearts}"
-    else => none
+  match parade.marcher(pool, pose.crab, cue).stage {
+    :gathering | :walking => CrabPose { ..pose, is_walking: true, shows_name: false }
+    :looking => CrabPose { ..pose, shows_name: false }
+    :waiting => pose
+    :done => {
+      text = voices.verdict(pool, pose.crab, outcome.find)
+      CrabPose { ..pose, remark: Remark { text, y: parade.remark_y(pool, pose.crab) } }
+    }
   }
 }

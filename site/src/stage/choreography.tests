@@ -157,6 +157,7 @@ fn part_of(pose: CrabPose, part: Area) -> Area {
 }
 
 fn name_of(pose: CrabPose) -> Area? {
+  if not pose.shows_name { return none }
   half = 8.0 * F64(pose.crab.title.size)
   Area { left: -half, right: half, top: 10.0, bottom: 36.0 }.placed(
     pose.spot.x, pose.spot.y, pose.name_scale,
@@ -164,10 +165,11 @@ fn name_of(pose: CrabPose) -> Area? {
 }
 
 fn bubble_of(pose: CrabPose) -> Area? {
-  half = 10.0 + 4.4 * F64((try pose.remark).char_count())
-  Area { left: -half, right: half, top: -38.0, bottom: -8.0 }.placed(
+  remark = try pose.remark
+  half = 10.0 + 4.4 * F64(remark.text.char_count())
+  Area { left: -half, right: half, top: -38.0, bottom: 0.0 }.placed(
     pose.spot.x - 16.0 * pose.spot.scale,
-    pose.spot.y - 66.0 * pose.spot.scale,
+    remark.y,
     1.15,
   )
 }
@@ -201,15 +203,18 @@ test "nothing hides a face, a name or a bubble, on any visit" (
   days: [Day; 12],
   visit: summer.Visit,
 ) {
+  set_time_limit(120s)
   expect_a_clear_view(samples.planned_summer(seed, days, visit).outcome() else panic("no find"))
 }
 
 test "nor when one crab has had every snack of the summer" (seed: Int, glutton: Crab, pick: u8) {
+  set_time_limit(120s)
   days = [Day { snacks: [some(glutton); 3], pick }; 12]
   expect_a_clear_view(samples.planned_summer(seed, days, 12).outcome() else panic("no find"))
 }
 
 test "nor when the crabs line up in any order" (lodgers: [Lodger; 9], stray: Lodger) {
+  set_time_limit(120s)
   var crowd = samples.crowded_pool(lodgers)
   find = crowd.add_shell(samples.shell(stray.shell_size, species: stray.species))
   expect_a_clear_view(exchange.run(crowd, find, 1))

@@ -6,7 +6,7 @@ import ../rules/shells { Shell }
 
 // x and y are a point on the sand, and lift is the height above it.
 pub data Spot { x: F64, y: F64, lift: F64 = 0.0, scale: F64 = 1.0 }
-Spot is vector
+pub Spot is vector
 
 // Goes a part of the way, from 0 to 1, with a gentle start and stop.
 pub fn Spot.toward(self, goal: Spot, progress: F64) -> Spot {
@@ -15,6 +15,12 @@ pub fn Spot.toward(self, goal: Spot, progress: F64) -> Spot {
 
 fn Spot.scaled(self, factor: F64) -> Spot { Spot { ..self, scale: @scale * factor } }
 
+// A speech bubble's tail ends this far above a crab's feet, at a scale of 1.
+pub const head_height = 66.0
+
+// y is where the bubble sits, which may be well above the speaker.
+pub data Remark { text: Text, y: F64 }
+
 pub data CrabPose {
   crab: Crab,
   spot: Spot,
@@ -22,7 +28,8 @@ pub data CrabPose {
   name_scale: F64,
   is_bare: Bool = false,
   is_walking: Bool = false,
-  remark: Text? = none,
+  shows_name: Bool = true,
+  remark: Remark? = none,
 }
 
 pub data ShellPose { id: ShellId, shell: Shell, spot: Spot }
@@ -55,13 +62,17 @@ table bulge(fit: Fit) -> F64 {
   :roomy or :huge => 0.9
 }
 
+pub fn crab_scale(pool: Pool, crab: Crab, home: ShellId) -> F64 {
+  scale_for(pool.size_of(crab), pool) * bulge(pool.opinion(crab, home).fit)
+}
+
 pub fn crab_pose(pool: Pool, crab: Crab, home: ShellId, spot: Spot) -> CrabPose {
-  fit = pool.opinion(crab, home).fit
   CrabPose {
     crab,
-    fit,
-    name_scale: spot.scale.sqrt(),
-    spot: spot.scaled(scale_for(pool.size_of(crab), pool) * bulge(fit)),
+    fit: pool.opinion(crab, home).fit,
+    // A name shrinks less than the view does, and never so far that it can't be read.
+    name_scale: max(spot.scale.sqrt(), 0.8),
+    spot: spot.scaled(crab_scale(pool, crab, home)),
   }
 }
 

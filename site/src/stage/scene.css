@@ -1,9 +1,11 @@
 .scene { display: block; width: 100%; border-radius: 1rem; user-select: none; }
 .shadow { fill: #2f5a58; }
 text { text-anchor: middle; font-weight: 700; }
-.name { font-size: 17px; fill: #22454d; }
+/* The pale edge keeps a name readable when a shell passes behind it. */
+.name { font-size: 17px; fill: #22454d; stroke: #f6efd2; stroke-width: 5; paint-order: stroke; stroke-linejoin: round; }
 .name.cramped { fill: #a82f1b; }
 .remark { fill: white; }
+.stem { stroke: white; stroke-width: 2.5; stroke-linecap: round; }
 .remark text { font-size: 17px; fill: var(--ink); }
 
 @media (width < 40rem) {

@@ -4,7 +4,7 @@ import ../art/crab_art
 import ../art/scenery
 import ../art/shell_art
 import ../game
-import ./poses { CrabPose, ShellPose, Spot, Tableau }
+import ./poses { CrabPose, Remark, ShellPose, Spot, Tableau }
 
 pub view Scene(tableau: Tableau) {
   <svg
@@ -19,7 +19,7 @@ pub view Scene(tableau: Tableau) {
     for pose in tableau.shells key pose.id { <PlacedShell pose={pose}/> }
     for pose in tableau.crabs key pose.crab { <PlacedCrab pose={pose}/> }
     for pose in tableau.crabs key pose.crab {
-      if pose.remark is some(text) { <Remark text={text} speaker={pose.spot}/> }
+      if pose.remark is some(remark) { <Bubble remark={remark} speaker={pose.spot}/> }
     }
   </svg>
 }
@@ -65,14 +65,16 @@ view PlacedCrab(pose: CrabPose) {
         is_walking={pose.is_walking}
       />
     </g>
-    <text
-      class="name"
-      class.cramped={not pose.fit.is_comfy}
-      y="30"
-      transform="scale({pose.name_scale})"
-    >
-      {pose.crab.title}
-    </text>
+    if pose.shows_name {
+      <text
+        class="name"
+        class.cramped={not pose.fit.is_comfy}
+        y="30"
+        transform="scale({pose.name_scale})"
+      >
+        {pose.crab.title}
+      </text>
+    }
     if not game.season.is_settled() { <Growth key={game.season.visit} pose={pose}/> }
   </g>
 }
@@ -91,19 +93,16 @@ view Growth(pose: CrabPose) {
   }
 }
 
-view Remark(text: Str, speaker: Spot) {
-  live width = 20.0 + 8.8 * F64(text.char_count())
+view Bubble(remark: Remark, speaker: Spot) {
+  live width = 20.0 + 8.8 * F64(remark.text.char_count())
+  live rise = speaker.y - poses.head_height * speaker.scale - remark.y
 
-  <g
-    transform={on_sand(Spot {
-      x: speaker.x - 16.0 * speaker.scale,
-      y: speaker.y - 66.0 * speaker.scale,
-    })}
-  >
+  <g transform={on_sand(Spot { x: speaker.x - 16.0 * speaker.scale, y: remark.y })}>
+    <line class="stem" y1="-4" y2={@rise}/>
     <g class="remark">
       <path d="M-7 -9 L0 0 7 -9 Z"/>
       <rect x={-@width / 2.0} y="-38" width={@width} height="30" rx="15"/>
-      <text y="-17">{text}</text>
+      <text y="-17">{remark.text}</text>
     </g>
   </g>
 }
