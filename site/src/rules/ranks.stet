@@ -1,11 +1,11 @@
 // What the crabs name the player once the summer is over.
 
 // Choosing finds at random earns about 125 pearls, and the best plan on every visit about 185.
-pub table Rank | title: Str | threshold: Size {
-  beachcomber | "Beachcomber" | 0
-  friend | "Friend of the Family" | 130
-  broker | "Shell Broker" | 160
-  keeper | "Keeper of the Tides" | 180
+pub table Rank | title: Str             | threshold: Size {
+  beachcomber  | "Beachcomber"          | 0
+  friend       | "Friend of the Family" | 130
+  broker       | "Shell Broker"         | 160
+  keeper       | "Keeper of the Tides"  | 180
 }
 
 pub fn rank_for(pearls: Size) -> Rank {

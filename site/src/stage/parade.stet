@@ -40,7 +40,9 @@ fn x_in_row(row: [Crab], crab: Crab) -> F64 {
   lookout_x + ahead + (width_in_row(crab) - width_in_row(row[0])) / 2.0
 }
 
-fn place_in(row: [Crab], crab: Crab) -> Size { row.find(crab) else panic("every crab is in the row") }
+fn place_in(row: [Crab], crab: Crab) -> Size {
+  row.find(crab) else panic("every crab is in the row")
+}
 
 pub type Stage = gathering | waiting | walking | looking | done
 pub data Marcher { spot: Spot, stage: Stage }
