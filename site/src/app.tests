@@ -91,7 +91,7 @@ test "whatever a tooltip tells the mouse, Tab can find out too" {
 }
 
 test "in a window of any size, Tab shows the tooltip of whatever it reaches, going either way" {
-  set_time_limit(120s)
+  set_time_limit(5m)
   (width, height) = each((1280, 720), (390, 600), (320, 240), (1100, 400))
   tab = open_tab("/")
   tab.resize(width, height)

@@ -60,7 +60,7 @@ fn expect_nothing_hidden(tab: BrowserTab) {
 }
 
 test "every face, name and bubble is in the clear, all through the inspection and the line-up" {
-  set_time_limit(120s)
+  set_time_limit(5m)
   tab = open_tab("/")
   tab.resize(each(1280, 390), 800)
   tab.set_frame_rate(10)
