@@ -105,3 +105,28 @@ test "a save with a giant crab or spare shells is refused at once, and not a vis
   text = json.encode(Summer(7))
   expect text.contains(sound_part) and from_save(text.replace(sound_part, damage)) is none
 }
+
+// Feeds and picks by a fixed pattern, and notes each visit's finds, movers and pearls.
+fn diary(seed: Int) -> Text {
+  var summer = Summer(seed), lines = List<Text>()
+  for visit in 1..=12 {
+    for snack in 0..visit % 4 { summer.feed(Crab.all[(seed + visit * snack) % 9]) }
+    summer.choose(summer.finds[(seed + visit) % summer.finds.size])
+    expect summer.bring_home()
+    pool = summer.pool()
+    finds = summer.finds.map(find => "{pool.shells[find].size} {pool.shells[find].title()}")
+    moves = pool.stays[summer.morning.stays.size..].map(stay => "{stay.crab.name}>{stay.shell}")
+    entry = summer.log[visit - 1]
+    lines.push("{finds.join(", ")}: {moves.join(" ")}: {entry.score.pearls()} of {entry.best}")
+    _ = summer.turn_tide()
+  }
+
+  lines.join("\n")
+}
+
+// The rules wrote this before there was a ledge.
+const old_diaries: [u8] = embed "golden/before_the_ledge.txt"
+
+test "a player who keeps nothing gets the finds, moves and pearls of a pool with no ledge" {
+  expect [7, 1, 2, 3, 4].map(diary).join("\n") == old_diaries.utf8_lossy().trim()
+}
