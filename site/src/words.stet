@@ -1,6 +1,6 @@
 // The sentences that the page makes from the state of the pool.
 import ./rules/crabs { Crab, Feature }
-import ./rules/exchange { Exchange }
+import ./rules/outcomes { Outcome }
 import ./rules/heirlooms { Tenancy }
 import ./rules/opinions { Opinion }
 import ./rules/shells { Shell, Species }
@@ -69,20 +69,20 @@ pub table headline(moved: Size) -> Text {
   else => "A chain of {moved}!"
 }
 
-pub fn aftermath(outcome: Exchange) -> Text {
-  cramped = Crab.all.filter(crab => not outcome.after.opinion_of_home(crab).fit.is_comfy)
+pub fn aftermath(outcome: Outcome) -> Text {
+  cramped = Crab.all.filter(crab => not outcome.after().opinion_of_home(crab).fit.is_comfy)
   comfort = match cramped.size {
     0 => "Everyone has room."
     1 => "{names(cramped)} is still cramped."
     else => "{names(cramped)} are still cramped."
   }
 
-  "{comfort} The tide takes the {outcome.after.shells[outcome.leftover].title()}."
+  "{comfort} The tide takes the {outcome.after().shells[outcome.first.leftover].title()}."
 }
 
 // Tells of the most lived-in shell that changed hands, if any was a hand-me-down.
-pub fn heritage(outcome: Exchange) -> Text? {
-  histories = outcome.moves.map(move => heirlooms.history(outcome.after, move.to))
+pub fn heritage(outcome: Outcome) -> Text? {
+  histories = outcome.moves().map(move => heirlooms.history(outcome.after(), move.to))
   oldest = try histories.max_by(heirloom => heirloom.crab_count())
   if oldest.crab_count() < 2 { return none }
   var tenants = List<Crab>()
@@ -90,7 +90,7 @@ pub fn heritage(outcome: Exchange) -> Text? {
     if not tenants.has(tenancy.crab) { tenants.push(tenancy.crab) }
   }
 
-  "The {outcome.after.shells[oldest.id].title()} has now housed {names(tenants)}."
+  "The {outcome.after().shells[oldest.id].title()} has now housed {names(tenants)}."
 }
 
 pub fn dates(tenancy: Tenancy) -> Text {

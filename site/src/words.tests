@@ -20,7 +20,7 @@ test "one cramped crab is named, and a shell with its first tenant isn't yet an 
   var family = settled_pool()
   family.grow(:pip, 1)
   find = family.add_shell(shell(71, species: :miter))
-  outcome = exchange.run(family, find, 1)
+  outcome = outcomes.run(family, find, none, 1)
   expect aftermath(outcome) == "Pip is still cramped. The tide takes the Amber Whelk."
   expect outcome.has_moved(:marge) and heritage(outcome) is none
 }
@@ -32,11 +32,11 @@ test "a crab that comes back to an heirloom is named once" {
 
   // Duchess hands the murex down to Barnaby, and takes it back when he outgrows it.
   conch = family.add_shell(shell(90, species: :conch))
-  family = exchange.run(family, conch, 1).after
+  family = copy outcomes.run(family, conch, none, 1).after()
   family.grow(:duchess, 3)
   family.grow(:barnaby, 20)
   whelk = family.add_shell(shell(110))
-  outcome = exchange.run(family, whelk, 2)
-  expect outcome.after.tenants(0).size == 3
+  outcome = outcomes.run(family, whelk, none, 2)
+  expect outcome.after().tenants(0).size == 3
   expect heritage(outcome) == "The Amber Murex has now housed Duchess and Barnaby."
 }

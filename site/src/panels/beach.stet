@@ -2,7 +2,7 @@
 import icons { Icon }
 import ../art/shell_art
 import ../game
-import ../rules/exchange { Exchange }
+import ../rules/outcomes { Outcome }
 import ../rules/plans
 import ../rules/pool { ShellId }
 import ../words
@@ -82,7 +82,7 @@ view Find(id: ShellId) {
   </label>
 }
 
-view Forecast(outcome: Exchange) {
+view Forecast(outcome: Outcome) {
   live score = plans.score_of(outcome)
 
   <p class="verdict">
@@ -95,8 +95,8 @@ view Forecast(outcome: Exchange) {
       <span id="par" class="tag">"{game.best.pearls} possible"</span>
     }
   </p>
-  <Chain outcome={outcome}/>
+  <Chain chain={outcome.first}/>
   <p id="leftover">
-    "The {words.sized(outcome.after.shells[outcome.leftover])} would be left over."
+    "The {words.sized(outcome.after().shells[outcome.first.leftover])} would be left over."
   </p>
 }

@@ -1,6 +1,6 @@
 // The words that go with the show.
 import ../game
-import ../rules/exchange { Exchange }
+import ../rules/outcomes { Outcome }
 import ../sound
 import ../stage/script { Act, Cue }
 import ../words
@@ -15,21 +15,21 @@ const field_notes = [
   "Some hermit crabs keep anemones on their shells, and take them along when they move.",
 ]
 
-fn caption(act: Act, outcome: Exchange) -> Text {
-  find = outcome.before.shells[outcome.find]
-  first = outcome.moves.first()?.crab
+fn caption(act: Act, outcome: Outcome) -> Text {
+  find = outcome.before().shells[outcome.first.find]
+  first = outcome.moves().first()?.crab
   match (act, first) {
     (:sinking, _) => "The {words.sized(find)} sinks to the sand."
     (:inspecting, _) => "Everyone has a look, and an opinion."
     (:lining_up, _) => "They line up by size…"
     (_, none) => "Nobody wants it."
     (:rushing, some(crab)) => "{crab.title} goes first!"
-    else => "The {outcome.after.shells[outcome.leftover].title()} drifts away."
+    else => "The {outcome.after().shells[outcome.first.leftover].title()} drifts away."
   }
 }
 
-pub view Commentary(outcome: Exchange, cue: Cue) {
-  live landed = cue.landings(outcome.moves.size)
+pub view Commentary(outcome: Outcome, cue: Cue) {
+  live landed = cue.landings(outcome.moves().size)
 
   task chime {
     restart on @landed
@@ -42,7 +42,7 @@ pub view Commentary(outcome: Exchange, cue: Cue) {
       <h2 id="caption" aria-live="polite">{caption(cue.act, outcome)}</h2>
       <button autofocus on.click={game.end_show()}>"Skip"</button>
     </header>
-    <Chain outcome={outcome} landed={@landed}/>
+    <Chain chain={outcome.first} landed={@landed}/>
     <p><strong>"Field note. "</strong>{field_notes[(game.season.visit - 1) % field_notes.size]}</p>
   </section>
 }

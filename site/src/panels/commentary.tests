@@ -83,5 +83,5 @@ test "the sound is off until it's asked for, and the show plays through with it 
 test "the caption says so if nobody wants the find" {
   var pool = samples.settled_pool()
   find = pool.add_shell(samples.shell(200))
-  expect caption(:cheering, exchange.run(pool, find, 1)) == "Nobody wants it."
+  expect caption(:cheering, outcomes.run(pool, find, none, 1)) == "Nobody wants it."
 }

@@ -55,7 +55,7 @@ view Member(crab: Crab) {
       <Home crab={crab} id={game.season.morning.home_of(crab)}/>
       if game.outcome is some(outcome) and outcome.has_moved(crab) {
         <span class="arrow" role="img" aria-label="moves to"><Icon name={icons.arrow_right}/></span>
-        <Home crab={crab} id={outcome.after.home_of(crab)}/>
+        <Home crab={crab} id={outcome.after().home_of(crab)}/>
       } else if game.season.reason_to_stay(crab) is some(reason) {
         <p class="staying">"Stays put"<small>{words.excuse(reason)}</small></p>
       }

@@ -1,11 +1,11 @@
 // What came of today's find.
 import ../game
-import ../rules/exchange { Exchange }
+import ../rules/outcomes { Outcome }
 import ../rules/summer { Entry }
 import ../words
 import ./chain { Chain }
 
-pub view Result(outcome: Exchange, entry: Entry) {
+pub view Result(outcome: Outcome, entry: Entry) {
   <section class="panel result" aria-labelledby="result-title">
     <header>
       <h2 id="result-title">{words.headline(entry.score.moved)}</h2>
@@ -14,7 +14,7 @@ pub view Result(outcome: Exchange, entry: Entry) {
         "{entry.score.pearls()} of {entry.best} possible pearls"
       </span>
     </header>
-    <Chain outcome={outcome}/>
+    <Chain chain={outcome.first}/>
     <div>
       <p id="aftermath">{words.aftermath(outcome)}</p>
       if words.heritage(outcome) is some(news) { <p id="heritage">{news}</p> }

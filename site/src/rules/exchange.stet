@@ -106,10 +106,3 @@ spec fn hearts_to_gain(pool: Pool, crab: Crab) -> Int {
 pub spec fn stay_after(move: Move, visit: Size) -> Stay {
   Stay { crab: move.crab, shell: move.to, visit }
 }
-
-pub fn Exchange.has_moved(self, crab: Crab) -> Bool {
-  // No crab moves and then ends up where it began.
-  claim result == @moves.any(move => move.crab == crab)
-
-  @after.home_of(crab) != @before.home_of(crab)
-}

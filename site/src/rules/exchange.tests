@@ -1,3 +1,4 @@
+import ./outcomes
 import ./samples { CloseSize, Lodger, outgrown_pool, settled_pool, shell }
 import ./shells { Shell, Species }
 
@@ -52,6 +53,28 @@ test "an exchange matches a plain model, which walks down the line for each vaca
   while line.first_where(crab => would_swap(crab, sizes[Int(crab)], shells[Int(crab)], vacant))
       is some(crab) {
     vacant = replace(edit shells[Int(crab)], vacant)
+  }
+
+  expect after.homes.map(home => after.shells[home]) == shells
+}
+
+test "so do two chains, when the model offers the find and then the spare" (
+  lodgers: [Lodger; 9],
+  strays: [Lodger; 2],
+) {
+  var pool = samples.crowded_pool(lodgers), shells = copy pool.shells
+  offered = strays.map(stray => shell(stray.shell_size, species: stray.species))
+  (find, spare) = (pool.add_shell(offered[0]), pool.add_shell(offered[1]))
+  after = outcomes.run(pool, find, spare, 1).after()
+
+  line = Crab.all.sorted_by(crab => -lodgers[Int(crab)].size)
+  for start in offered {
+    var vacant = start
+    while line.first_where(
+      crab => would_swap(crab, lodgers[Int(crab)].size, shells[Int(crab)], vacant)
+    ) is some(crab) {
+      vacant = replace(edit shells[Int(crab)], vacant)
+    }
   }
 
   expect after.homes.map(home => after.shells[home]) == shells

@@ -1,27 +1,27 @@
 // A visit's choices, what they'd earn, and the best that could be done.
 import ./crabs { Crab }
-import ./exchange { Exchange }
+import ./outcomes { Outcome }
 import ./pool { Pool, ShellId }
 
 pub const snacks_per_visit = 3
 
 // A crab is listed once for each snack that it gets.
-pub data Plan { snacks: List<Crab>, find: ShellId }
+pub data Plan { snacks: List<Crab>, find: ShellId, spare: ShellId? = none }
 
 pub data Score { moved: Size, comfy: Size }
 
 // There's a pearl for each crab that moves house, and one for each that ends up with room.
 pub fn Score.pearls(self) -> Int { @moved + @comfy }
 
-pub fn score_of(outcome: Exchange) -> Score {
-  // A crab that moves twice counts once.
-  claim result.moved == Crab.all.count(crab => outcome.moves.any(move => move.crab == crab))
-  claim result.comfy == Crab.all.count(crab => has_room(outcome.after, crab))
+pub fn score_of(outcome: Outcome) -> Score {
+  // A crab that moves twice counts once, and room is counted after both chains.
+  claim result.moved == Crab.all.count(crab => outcome.moves().any(move => move.crab == crab))
+  claim result.comfy == Crab.all.count(crab => has_room(outcome.after(), crab))
   claim result.moved <= result.comfy <= 9
 
   Score {
     moved: Crab.all.count(crab => outcome.has_moved(crab)),
-    comfy: Crab.all.count(crab => outcome.after.opinion_of_home(crab).fit.is_comfy),
+    comfy: Crab.all.count(crab => outcome.after().opinion_of_home(crab).fit.is_comfy),
   }
 }
 
@@ -41,10 +41,10 @@ pub fn after_snacks(pool: Pool, snacks: [Crab]) -> Pool {
   fed
 }
 
-pub fn Plan.outcome(self, pool: Pool, visit: Size) -> Exchange {
-  proved require pool.is_vacant(@find)
+pub fn Plan.outcome(self, pool: Pool, visit: Size) -> Outcome {
+  proved require outcomes.can_offer(pool, @find, @spare)
 
-  exchange.run(after_snacks(pool, @snacks), @find, visit)
+  outcomes.run(after_snacks(pool, @snacks), @find, @spare, visit)
 }
 
 // Every way to hand out the snacks, with the ways that use fewer first.

@@ -1,6 +1,6 @@
-// Why a crab was left out of a chain, which tells the player what a snack might change.
+// Why a crab was left out of both chains, which tells the player what a snack might change.
 import ./crabs { Crab }
-import ./exchange { Exchange }
+import ./outcomes { Outcome }
 
 pub type Reason =
   | beaten_by(Crab)
@@ -11,18 +11,19 @@ pub type Reason =
 
 // This is for a crab that didn't move. `snacks_needed` is how many more would move it, if any
 // would.
-pub fn reason(outcome: Exchange, crab: Crab, snacks_needed: Size?) -> Reason {
+pub fn reason(outcome: Outcome, crab: Crab, snacks_needed: Size?) -> Reason {
   // A crab is never told that it lost a shell to one that's behind it in the line.
   claim if not outcome.has_moved(crab) and result is :beaten_by(rival) {
-    outcome.before.outranks(rival, crab)
+    outcome.before().outranks(rival, crab)
   }
 
-  pool = outcome.before
-  if outcome.moves.last_where(move => pool.wants(crab, move.to)) is some(lost) {
+  pool = outcome.before()
+  if outcome.moves().last_where(move => pool.wants(crab, move.to)) is some(lost) {
     return :beaten_by(lost.crab)
   }
 
-  vacancies = outcome.moves.map(move => move.to) + [outcome.leftover]
+  var vacancies = outcome.moves().map(move => move.to) + outcome.leftovers()
+  if outcome.spare() is some(spare) { vacancies.push(spare) }
   offers = vacancies.map(shell => pool.opinion(crab, shell))
   if offers.filter(offer => offer.fit.is_comfy).max_by(offer => offer.hearts) is some(best) {
     return :best_offer(best.hearts)

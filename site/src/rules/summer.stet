@@ -3,11 +3,12 @@
 import json { Json }
 import random
 import ./crabs { Crab }
-import ./exchange { Exchange }
+import ./outcomes { Outcome }
 import ./nature
 import ./plans { Best, Plan, Score, snacks_per_visit }
 import ./pool { Pool, ShellId }
 import ./staying { Reason }
+import ./exchange
 
 pub const visits_per_summer = 12
 
@@ -93,12 +94,12 @@ pub fn Summer.is_over(self) -> Bool { @log.size == visits_per_summer }
 pub fn Summer.snacks_left(self) -> Int { snacks_per_visit - @snacks.size }
 
 // The exchange that the chosen find would start, or did start once the visit is settled.
-pub fn Summer.outcome(self) -> Exchange? {
-  claim result?.find == @choice
+pub fn Summer.outcome(self) -> Outcome? {
+  claim result?.first.find == @choice
   claim if result is some(outcome) {
-    is_as_fed(self, outcome.before)
-      and outcome.after.stays
-        == @morning.stays + outcome.moves.map(move => exchange.stay_after(move, @visit))
+    is_as_fed(self, outcome.before())
+      and outcome.after().stays
+        == @morning.stays + outcome.moves().map(move => exchange.stay_after(move, @visit))
   }
 
   Plan { snacks: @snacks, find: try @choice }.outcome(@morning, @visit)
@@ -167,7 +168,7 @@ spec fn is_as_fed(summer: Summer, pool: Pool) -> Bool {
 pub fn Summer.pool(self) -> Pool {
   // Nobody moves until the find is home, and then only as its exchange says.
   claim if not @is_settled() { is_as_fed(self, result) }
-  claim if @is_settled() and @outcome() returns outcome { outcome?.after == result }
+  claim if @is_settled() and @outcome() returns outcome { outcome?.after() == result }
 
   // Whatever the player has done today, no crab is in a shell that it likes less than this
   // morning's.
@@ -176,7 +177,7 @@ pub fn Summer.pool(self) -> Pool {
       or result.opinion_of_home(crab).hearts > result.opinion(crab, @morning.home_of(crab)).hearts
   }
 
-  if @is_settled() and @outcome() is some(outcome) { outcome.after } else { @fed_pool() }
+  if @is_settled() and @outcome() is some(outcome) { outcome.after() } else { @fed_pool() }
 }
 
 pub fn Summer.best(self) -> Best {
@@ -238,16 +239,21 @@ pub fn Summer.bring_home(edit self) -> Bool {
 
   // The forecast comes true, and the log gains just its entry.
   claim if result and (old self).outcome() returns some(forecast) and @pool() returns evening {
-    evening == forecast.after
+    evening == forecast.after()
       and @log.last() is some(entry)
       and @log == old @log + [entry]
-      and entry.find == forecast.find
+      and entry.find == forecast.first.find
       and entry.score == plans.score_of(forecast)
   }
 
   if @is_settled() { return false }
   outcome = @outcome() else return false
-  @log.push(Entry { find: outcome.find, score: plans.score_of(outcome), best: @best().pearls })
+  @log.push(Entry {
+    find: outcome.first.find,
+    score: plans.score_of(outcome),
+    best: @best().pearls,
+  })
+
   true
 }
 

@@ -2,7 +2,7 @@
 // either in a shell or hopping between two.
 import math { pi }
 import ../rules/crabs { Crab }
-import ../rules/exchange { Exchange }
+import ../rules/outcomes { Outcome }
 import ../rules/pool { Pool, ShellId }
 import ./parade
 import ./poses { CrabPose, Remark, Spot, Tableau }
@@ -13,9 +13,9 @@ const middle_x = 455.0
 const line_width = 940.0
 const width_in_line = 114.0
 
-pub fn tableau_at(outcome: Exchange, cue: Cue) -> Tableau {
-  pool = outcome.before
-  cast = [outcome.find] + pool.line_up().map(crab => pool.home_of(crab))
+pub fn tableau_at(outcome: Outcome, cue: Cue) -> Tableau {
+  pool = outcome.before()
+  cast = [outcome.first.find] + pool.line_up().map(crab => pool.home_of(crab))
   line = line_spots(cast.map(id => room_in_line(pool, id)))
   var spots = Map<ShellId, Spot>()
   for place, id in cast {
@@ -25,7 +25,7 @@ pub fn tableau_at(outcome: Exchange, cue: Cue) -> Tableau {
     }
 
     spots[id] =
-      leaving(start.toward(line[place], cue.line_progress()), outcome.after.resident(id), cue)
+      leaving(start.toward(line[place], cue.line_progress()), outcome.after().resident(id), cue)
   }
 
   Tableau {
@@ -70,10 +70,10 @@ fn leaving(spot: Spot, tenant: Crab?, cue: Cue) -> Spot {
   }
 }
 
-fn pose_of(crab: Crab, outcome: Exchange, spots: Map<ShellId, Spot>, cue: Cue) -> CrabPose {
-  pool = outcome.before
+fn pose_of(crab: Crab, outcome: Outcome, spots: Map<ShellId, Spot>, cue: Cue) -> CrabPose {
+  pool = outcome.before()
   var home = pool.home_of(crab)
-  for i, move in outcome.moves {
+  for i, move in outcome.moves() {
     progress = cue.hop_progress(i)
     if move.crab != crab or progress <= 0.0 { continue }
     if progress < 1.0 {
@@ -105,14 +105,14 @@ fn pose_of(crab: Crab, outcome: Exchange, spots: Map<ShellId, Spot>, cue: Cue) -
 }
 
 // Only a crab that's standing in a row has room for its name.
-fn in_parade(pose: CrabPose, outcome: Exchange, cue: Cue) -> CrabPose {
-  pool = outcome.before
+fn in_parade(pose: CrabPose, outcome: Outcome, cue: Cue) -> CrabPose {
+  pool = outcome.before()
   match parade.marcher(pool, pose.crab, cue).stage {
     :gathering | :walking => CrabPose { ..pose, is_walking: true, shows_name: false }
     :looking => CrabPose { ..pose, shows_name: false }
     :waiting => pose
     :done => {
-      text = voices.verdict(pool, pose.crab, outcome.find)
+      text = voices.verdict(pool, pose.crab, outcome.first.find)
       CrabPose { ..pose, remark: Remark { text, y: parade.remark_y(pool, pose.crab) } }
     }
   }

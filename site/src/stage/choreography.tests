@@ -2,7 +2,7 @@ import ../rules/pool { Pool }
 import ../rules/samples { Day, Lodger }
 import ../rules/summer { Summer }
 
-fn outcome_on(seed: Int, visits: Int) -> Exchange {
+fn outcome_on(seed: Int, visits: Int) -> Outcome {
   var summer = Summer(seed)
   for _ in 0..visits {
     _ = summer.turn_tide()
@@ -22,8 +22,8 @@ test "the show runs from the old homes to the new, and no crab vanishes or jumps
   visit: summer.Visit,
 ) {
   outcome = outcome_on(seed, visit)
-  var last = poses.at_rest(outcome.before), seconds = 0.0
-  while script.cue_at(seconds, outcome.moves.size) is some(cue) {
+  var last = poses.at_rest(outcome.before()), seconds = 0.0
+  while script.cue_at(seconds, outcome.moves().size) is some(cue) {
     tableau = tableau_at(outcome, cue)
     expect tableau.crabs.size == 9
     for i, pose in tableau.crabs {
@@ -35,7 +35,7 @@ test "the show runs from the old homes to the new, and no crab vanishes or jumps
     seconds += 0.02
   }
 
-  for home in poses.at_rest(outcome.after).shells {
+  for home in poses.at_rest(outcome.after()).shells {
     expect last.shells.any(shell => shell.id == home.id and is_near(shell.spot, home.spot, 1.0))
   }
 }
@@ -44,7 +44,7 @@ test "the crabs stand by size when the rush begins" (seed: Int, visit: summer.Vi
   outcome = outcome_on(seed, visit)
   line = tableau_at(outcome, Cue { act: :rushing, elapsed: 0.0, length: 1.0 }).crabs
     .sorted_by(pose => pose.spot.x)
-  sizes = line.map(pose => outcome.before.size_of(pose.crab))
+  sizes = line.map(pose => outcome.before().size_of(pose.crab))
   expect sizes == sizes.sorted().reversed()
 }
 
@@ -56,9 +56,9 @@ fn shell_under(pose: CrabPose, tableau: Tableau) -> ShellId? {
 }
 
 // Works out who lives where from the pictures alone, as someone who's watching would.
-fn watch(outcome: Exchange) {
-  var homes = outcome.before.homes, landings = List<(Crab, ShellId)>(), seconds = 0.0
-  while script.cue_at(seconds, outcome.moves.size) is some(cue) {
+fn watch(outcome: Outcome) {
+  var homes = copy outcome.before().homes, landings = List<(Crab, ShellId)>(), seconds = 0.0
+  while script.cue_at(seconds, outcome.moves().size) is some(cue) {
     tableau = tableau_at(outcome, cue)
     var occupied = Set<ShellId>()
     for pose in tableau.crabs {
@@ -72,15 +72,15 @@ fn watch(outcome: Exchange) {
       occupied.add(home)
       if home != homes[Int(pose.crab)] { landings.push((pose.crab, home)) }
       homes[Int(pose.crab)] = home
-      expect pose.fit == outcome.before.opinion(pose.crab, home).fit
+      expect pose.fit == outcome.before().opinion(pose.crab, home).fit
     }
 
-    expect landings.size == cue.landings(outcome.moves.size)
+    expect landings.size == cue.landings(outcome.moves().size)
     seconds += 0.02
   }
 
-  expect landings == outcome.moves.map(move => (move.crab, move.to))
-  expect homes == outcome.after.homes
+  expect landings == outcome.moves().map(move => (move.crab, move.to))
+  expect homes == outcome.after().homes
 }
 
 test "the show makes each move in turn, and never has two crabs in a shell" (
@@ -96,7 +96,7 @@ test "the show keeps one crab to a shell when they're all much of a size" (
 ) {
   var crowd = samples.crowded_pool(lodgers)
   find = crowd.add_shell(samples.shell(stray.shell_size, species: stray.species))
-  watch(exchange.run(crowd, find, 1))
+  watch(outcomes.run(crowd, find, none, 1))
 }
 
 test "a crab that moves twice is seen to land in both shells" {
@@ -105,8 +105,8 @@ test "a crab that moves twice is seen to land in both shells" {
   shells[1] = samples.shell(91, species: :murex)
   var family = Pool([90, 87, 70, 60, 50, 40, 30, 20, 10], shells)
   find = family.add_shell(samples.shell(90))
-  outcome = exchange.run(family, find, 1)
-  expect outcome.moves.map(move => move.crab) == [:duchess, :barnaby, :duchess]
+  outcome = outcomes.run(family, find, none, 1)
+  expect outcome.moves().map(move => move.crab) == [:duchess, :barnaby, :duchess]
   watch(outcome)
 }
 
@@ -116,8 +116,8 @@ test "every crab goes up to the find to inspect it" {
   for tenths in 0..40 {
     tableau =
       tableau_at(outcome, Cue { act: :inspecting, elapsed: F64(tenths) / 10.0, length: 4.0 })
-    find =
-      tableau.shells.first_where(shell => shell.id == outcome.find) else panic("it isn't drawn")
+    find = tableau.shells.first_where(shell => shell.id == outcome.first.find)
+      else panic("it isn't drawn")
     for pose in tableau.crabs {
       if is_near(pose.spot, find.spot, 110.0) { visitors.add(pose.crab) }
     }
@@ -130,7 +130,7 @@ test "the leftover, and no other shell, floats out of the picture" (seed: Int) {
   outcome = outcome_on(seed, 1)
   shells = tableau_at(outcome, Cue { act: :dispersing, elapsed: 1.0, length: 1.0 }).shells
   expect shells.filter(shell => shell.spot.lift > shell.spot.y).map(shell => shell.id)
-    == [outcome.leftover]
+    == [outcome.first.leftover]
 }
 
 // A part of the picture, measured from the drawings. Words are at their largest, as on a phone.
@@ -174,9 +174,9 @@ fn bubble_of(pose: CrabPose) -> Area? {
   )
 }
 
-fn expect_a_clear_view(outcome: Exchange) {
+fn expect_a_clear_view(outcome: Outcome) {
   var seconds = 0.0
-  while script.cue_at(seconds, outcome.moves.size) is some(cue) {
+  while script.cue_at(seconds, outcome.moves().size) is some(cue) {
     seconds += 0.02
     if cue.act is not (:inspecting | :lining_up) { continue }
     crabs = tableau_at(outcome, cue).crabs
@@ -217,5 +217,5 @@ test "nor when the crabs line up in any order" (lodgers: [Lodger; 9], stray: Lod
   set_time_limit(120s)
   var crowd = samples.crowded_pool(lodgers)
   find = crowd.add_shell(samples.shell(stray.shell_size, species: stray.species))
-  expect_a_clear_view(exchange.run(crowd, find, 1))
+  expect_a_clear_view(outcomes.run(crowd, find, none, 1))
 }
