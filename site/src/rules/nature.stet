@@ -40,7 +40,7 @@ fn new_shell(pool: Pool, crab: Crab, edit rng: Rng) -> Shell {
 
 // Adds three shells to the pool. One is sized for the largest crab, one for the second or third,
 // and one for any of the first five.
-pub fn wash_up(edit pool: Pool, edit rng: Rng) -> List<ShellId> {
+pub fn wash_up(edit pool: Pool, edit rng: Rng, spares: [ShellId] = []) -> List<ShellId> {
   claim pool.homes == old pool.homes and pool.stays == old pool.stays
   claim 3 <= result.size <= 4 and every find in result { pool.is_vacant(find) }
 
@@ -49,10 +49,12 @@ pub fn wash_up(edit pool: Pool, edit rng: Rng) -> List<ShellId> {
   spec known = old pool.shells.size
   claim pool.shells.size == known + 3 and pool.shells[..known] == old pool.shells
   claim every i in 0..3 { result[i] == known + i }
-  claim if result.get(3) is some(shell) { is_wanted_castoff(old pool, shell) }
+  claim if result.get(3) is some(shell) {
+    is_wanted_castoff(old pool, shell) and not spares.has(shell)
+  }
 
   line = pool.line_up()
-  old_friend = returning_shell(pool)
+  old_friend = returning_shell(pool, spares)
   var finds = List<ShellId>()
   for place in [0, rng.between(1, 2), rng.between(0, 4)] {
     finds.push(pool.add_shell(new_shell(pool, line[place], edit rng)))
@@ -62,11 +64,14 @@ pub fn wash_up(edit pool: Pool, edit rng: Rng) -> List<ShellId> {
   finds
 }
 
-// The tide brings back the family's most lived-in castoff, if it's one that somebody wants.
-fn returning_shell(pool: Pool) -> ShellId? {
-  claim if result is some(shell) { is_wanted_castoff(pool, shell) }
+// The tide brings back the family's most lived-in castoff, if it's one that somebody wants. It
+// can't reach the ledge.
+fn returning_shell(pool: Pool, spares: [ShellId]) -> ShellId? {
+  claim if result is some(shell) { is_wanted_castoff(pool, shell) and not spares.has(shell) }
 
-  castoffs = pool.stays.map(stay => stay.shell).filter(shell => pool.is_vacant(shell))
+  castoffs = pool.stays
+    .map(stay => stay.shell)
+    .filter(shell => pool.is_vacant(shell) and not spares.has(shell))
   wanted = castoffs.filter(shell => Crab.all.any(crab => pool.wants(crab, shell)))
   wanted.max_by(shell => pool.tenants(shell).size)
 }

@@ -52,3 +52,37 @@ pub fn planned_summer(seed: Int, days: [Day; 12], visit: Visit) -> Summer {
 
   season
 }
+
+// The first summer has only one shell of each name.
+pub fn named(season: Summer, title: Str) -> Size {
+  season.morning.shells.find_where(shell => shell.title() == title) else panic("there's no {title}")
+}
+
+// The first summer, with these finds brought home in turn. A leftover that's named beside its find
+// is kept, and the tide then turns.
+pub fn after_visits(visits: [(Str, Str?)]) -> Summer {
+  var season = Summer(7)
+  for (find, leftover) in visits {
+    season.choose(named(season, find))
+    expect season.bring_home()
+    if leftover is some(title) { expect season.keep(named(season, title)) }
+    expect season.turn_tide()
+  }
+
+  season
+}
+
+// The morning of visit 3, with a full ledge.
+pub fn third_morning() -> Summer {
+  after_visits([("Indigo Bubble", "Amber Bubble"), ("Rose Turban", "Sky Moon Snail")])
+}
+
+// The morning of visit 4, with the Indigo Bubble on the ledge in the Amber Bubble's place.
+pub fn fourth_morning() -> Summer {
+  var season = third_morning()
+  season.choose(named(season, "Rose Wentletrap"))
+  expect season.bring_home()
+  season.let_go(named(season, "Amber Bubble"))
+  expect season.keep(named(season, "Indigo Bubble")) and season.turn_tide()
+  season
+}

@@ -11,6 +11,7 @@ import ./staying { Reason }
 import ./exchange
 
 pub const visits_per_summer = 12
+pub const ledge_places = 2
 
 pub type Visit = Int where 1 <= it <= visits_per_summer
 
@@ -28,6 +29,9 @@ pub type Summer {
   pub readonly finds: List<ShellId>,
   pub readonly snacks: List<Crab> = [],
   pub readonly choice: ShellId? = none,
+  // The spares are what was on the ledge this morning, and `ledge` is what's on it now.
+  pub readonly spares: List<ShellId> = [],
+  pub readonly ledge: List<ShellId> = [],
   pub readonly log: List<Entry> = [],
 }
   claim @finds.size >= 3 and every find in @finds { @morning.is_vacant(find) }
@@ -36,6 +40,11 @@ pub type Summer {
   claim @finds.size <= 4 and every i in 0..@finds.size { not @finds[..i].has(@finds[i]) }
   claim if @choice is some(find) { @finds.has(find) }
   claim @snacks.size <= snacks_per_visit
+  // The ledge holds at most two different shells, which aren't homes or finds in the morning.
+  claim fits_on_ledge(@spares) and fits_on_ledge(@ledge)
+  // allow(slow-guard): the sizes are tested first.
+  claim every spare in @spares { @morning.is_vacant(spare) and not @finds.has(spare) }
+  claim @log.size == @visit or @ledge == @spares
   // One find came home on each earlier visit, and at most one has today.
   claim @log.size == @visit - 1 or (@log.size == @visit and @choice is not none)
   claim every entry in @log { entry.find < @morning.shells.size }
@@ -49,8 +58,22 @@ pub type Summer {
   claim every method {
     if is_plausible(old self) { is_plausible(self) }
   }
+  // No step puts a shell on the ledge that isn't free to be there. This can't be a plain claim,
+  // since decoding would then run today's exchange on numbers that haven't been checked.
+  claim every method {
+    if has_sound_ledge(old self) { has_sound_ledge(self) }
+  }
 
 pub Summer is Json
+
+fn fits_on_ledge(shells: [ShellId]) -> Bool {
+  shells.size < ledge_places or (shells.size == ledge_places and shells[0] != shells[1])
+}
+
+fn has_sound_ledge(summer: Summer) -> Bool {
+  keepable = summer.keepable()
+  summer.ledge.all(shell => keepable.has(shell))
+}
 
 spec fn keeps_the_past(was: Summer, now: Summer) -> Bool {
   now.log.starts_with(was.log)
@@ -59,11 +82,17 @@ spec fn keeps_the_past(was: Summer, now: Summer) -> Bool {
 }
 
 // Decoding checks the claims on Summer and Pool. This also refuses numbers that no summer reaches,
-// since growing from them could overflow, or use up the shells' names, and pearls that don't add
-// up.
+// since growing from them could overflow, or use up the shells' names, pearls that don't add up,
+// and a kept shell that today's exchange didn't leave free.
 pub fn from_save(text: Str) -> Summer? {
+  claim if result is some(summer) { has_sound_ledge(summer) }
+
   saved = try json.try_decode<Summer>(text)
-  if is_plausible(saved) and saved.pearls_add_up() { saved } else { none }
+  if is_plausible(saved) and saved.pearls_add_up() and has_sound_ledge(saved) {
+    saved
+  } else {
+    none
+  }
 }
 
 // The largest crab starts at 38 mm, and gains at most 3 from each visit's snacks and 3 from its
@@ -82,7 +111,7 @@ fn Summer.pearls_add_up(self) -> Bool {
 }
 
 pub fn Summer.new(seed: Int) -> Summer {
-  claim is_plausible(result)
+  claim is_plausible(result) and result.ledge.is_empty()
 
   var morning = nature.first_pool(), rng = random.stream(seed, 1)
   finds = nature.wash_up(edit morning, edit rng)
@@ -180,19 +209,58 @@ pub fn Summer.pool(self) -> Pool {
   if @is_settled() and @outcome() is some(outcome) { outcome.after() } else { @fed_pool() }
 }
 
+// The shells that may be on the ledge now. Once the find is home, those are the leftovers and the
+// spares that are still empty.
+pub fn Summer.keepable(self) -> List<ShellId> {
+  // None of them is a crab's home, or a find that's on the beach.
+  claim if @pool() returns pool {
+    every shell in result {
+      pool.is_vacant(shell) and (not @finds.has(shell) or (@is_settled() and @choice == shell))
+    }
+  }
+
+  if @is_settled() and @outcome() is some(outcome) {
+    outcome.leftovers() + @spares.filter(spare => outcome.after().is_vacant(spare))
+  } else {
+    @spares
+  }
+}
+
+// Shells can be kept or let go once the find is home, if there's a visit still to come.
+pub fn Summer.is_keeping_time(self) -> Bool { @is_settled() and not @is_over() }
+
 pub fn Summer.best(self) -> Best {
   plans.best(@morning, @finds) else panic("there's always a find on the beach")
 }
 
-pub type Step = feed(Crab) | take_back_snack(Crab) | choose(ShellId) | bring_home | turn_tide
+pub type Step =
+  | feed(Crab)
+  | take_back_snack(Crab)
+  | choose(ShellId)
+  | bring_home
+  | keep(ShellId)
+  | let_go(ShellId)
+  | turn_tide
 
-// Returns false if the find can't come home, or the tide can't turn.
+// Returns false if the find can't come home, the ledge is full, or the tide can't turn.
 pub fn Summer.play(edit self, step: Step) -> Bool {
+  // Nothing is kept unless the player asks.
+  claim every shell in @ledge { (old @ledge).has(shell) or step == :keep(shell) }
+
+  // A spare leaves only when a crab moves in or the player lets it go.
+  claim every shell in old @ledge {
+    @ledge.has(shell)
+      or step == :let_go(shell)
+      or (step == :bring_home and if @pool() returns evening { evening.homes.has(shell) })
+  }
+
   match step {
     :feed(crab) => @feed(crab)
     :take_back_snack(crab) => @take_back_snack(crab)
     :choose(find) => @choose(find)
     :bring_home => return @bring_home()
+    :keep(shell) => return @keep(shell)
+    :let_go(shell) => @let_go(shell)
     :turn_tide => return @turn_tide()
   }
 
@@ -257,12 +325,40 @@ pub fn Summer.bring_home(edit self) -> Bool {
   true
 }
 
+// Returns false if the shell could be kept but for the ledge being full.
+pub fn Summer.keep(edit self, shell: ShellId) -> Bool {
+  claim identical(self, Summer { ..old self, ledge: @ledge })
+  claim if (old self).keepable() returns keepable {
+    is_loose = @is_settled() and @visit < 12 and keepable.has(shell) and not (old @ledge).has(shell)
+    result == not (is_loose and old @ledge.size == 2)
+      and @ledge == if is_loose and result { old @ledge + [shell] } else { old @ledge }
+  }
+
+  if not @is_keeping_time() or not @keepable().has(shell) or @ledge.has(shell) { return true }
+  if @ledge.size == ledge_places { return false }
+  @ledge.push(shell)
+  true
+}
+
+pub fn Summer.let_go(edit self, shell: ShellId) {
+  claim identical(self, Summer { ..old self, ledge: @ledge })
+  claim @ledge
+    == if @is_settled() and @visit < 12 {
+      (old @ledge).filter(other => other != shell)
+    } else {
+      old @ledge
+    }
+
+  if @is_keeping_time() { @ledge.retain(other => other != shell) }
+}
+
 // Returns false if today's visit isn't settled, or was the last.
 pub fn Summer.turn_tide(edit self) -> Bool {
+  require has_sound_ledge(self)
   claim result == ((old self).is_settled() and old @visit < 12)
   claim if result { @visit == old @visit + 1 } else { identical(self, old self) }
   claim if result { @snacks.is_empty() and @choice is none }
-  claim @log == old @log and @seed == old @seed
+  claim @log == old @log and @seed == old @seed and @ledge == old @ledge
 
   // The tide moves nobody, and leaves every list of tenants as it was.
   claim if result and (old self).pool() returns evening {
@@ -294,7 +390,18 @@ pub fn Summer.turn_tide(edit self) -> Bool {
   }
 
   spurts = nature.grow_family(edit morning, edit rng)
-  finds = nature.wash_up(edit morning, edit rng)
-  self = Summer { seed: @seed, visit: @visit + 1, morning, spurts, finds, log: @log }
+  spares = copy @ledge
+  finds = nature.wash_up(edit morning, edit rng, spares: spares)
+  self = Summer {
+    seed: @seed,
+    visit: @visit + 1,
+    morning,
+    spurts,
+    finds,
+    spares,
+    ledge: spares,
+    log: @log,
+  }
+
   true
 }

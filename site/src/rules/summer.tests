@@ -1,3 +1,5 @@
+import ./samples { after_visits, fourth_morning, named, third_morning }
+
 test "a fourth snack is refused, and one that's taken back can be given again" {
   var summer = Summer(1)
   for crab in [Crab.pip, :otis, :pip, :wren] { summer.feed(crab) }
@@ -51,7 +53,9 @@ const old_save: [u8] = embed "golden/first_release.json"
 
 test "a summer that the first release saved is still read" {
   summer = from_save(old_save.utf8_lossy()) else panic("it was refused")
-  expect summer.is_over() and json.encode(summer) == old_save.utf8_lossy().trim()
+  expect summer.is_over()
+  expect json.encode(summer)
+    == old_save.utf8_lossy().trim().replace(`"log":`, `"spares":[],"ledge":[],"log":`)
 }
 
 test "a summer's save reads back at every point" (seed: Int, turns: [Turn; 12]) {
@@ -129,4 +133,73 @@ const old_diaries: [u8] = embed "golden/before_the_ledge.txt"
 
 test "a player who keeps nothing gets the finds, moves and pearls of a pool with no ledge" {
   expect [7, 1, 2, 3, 4].map(diary).join("\n") == old_diaries.utf8_lossy().trim()
+}
+
+fn titles(summer: Summer, shells: [ShellId]) -> Text {
+  shells.map(shell => summer.morning.shells[shell].title()).join(", ")
+}
+
+test "only a leftover can be kept, and only between the find's coming home and the tide" {
+  var summer = Summer(7)
+  summer.choose(9)
+  for shell in 0..20 { _ = summer.keep(shell) }
+  expect summer.ledge == [] and summer.bring_home() and summer.ledge == []
+  for shell in 0..20 { expect summer.keep(shell) and summer.keep(shell) }
+  expect titles(summer, summer.ledge) == "Amber Bubble" and summer.turn_tide()
+  summer.let_go(8)
+  expect titles(summer, summer.ledge) == "Amber Bubble"
+}
+
+test "a third shell is refused, even a spare that was let go before its place was filled" {
+  var summer = third_morning()
+  summer.choose(named(summer, "Rose Wentletrap"))
+  expect summer.bring_home()
+  (amber, indigo, log) = (named(summer, "Amber Bubble"), named(summer, "Indigo Bubble"), summer.log)
+  expect not summer.keep(indigo)
+  summer.let_go(amber)
+  expect summer.keep(indigo) and not summer.keep(amber)
+  expect titles(summer, summer.ledge) == "Sky Moon Snail, Indigo Bubble"
+  summer.let_go(indigo)
+  expect summer.keep(amber) and titles(summer, summer.ledge) == "Sky Moon Snail, Amber Bubble"
+  expect summer.log == log
+}
+
+test "a spare never washes up, and the fourth find is chosen from the other castoffs" {
+  kept_both = fourth_morning()
+  new_shells = "Indigo Miter, Rose Star Shell, Amber Moon Snail"
+  expect titles(kept_both, kept_both.finds) == new_shells
+
+  kept_one = after_visits([
+    ("Indigo Bubble", "Amber Bubble"), ("Rose Turban", "Sky Moon Snail"), ("Rose Wentletrap", none),
+  ])
+  expect titles(kept_one, kept_one.finds) == "{new_shells}, Indigo Bubble"
+
+  kept_none =
+    after_visits([("Indigo Bubble", none), ("Rose Turban", none), ("Rose Wentletrap", none)])
+  expect titles(kept_none, kept_none.finds) == "{new_shells}, Sky Moon Snail"
+}
+
+test "there's nothing to keep after the last visit" {
+  var summer = from_save(old_save.utf8_lossy()) else panic("it was refused")
+  for shell in summer.keepable() { _ = summer.keep(shell) }
+  expect summer.keepable().size == 1 and summer.ledge == []
+}
+
+test "a save is refused if its ledge has a third shell, one twice, a home, a find or a stranger" {
+  text = json.encode(fourth_morning())
+  damage = each("[2,9,8]", "[2,2]", "[2,0]", "[2,18]", "[2,99]")
+  sound_part = each(`"ledge":[2,9]`, `"spares":[2,9]`, `"spares":[2,9],"ledge":[2,9]`)
+  expect text.contains(sound_part) and from_save(text) is not none
+  expect from_save(text.replace(sound_part, sound_part.replace("[2,9]", damage))) is none
+}
+
+test "once the find is home, a save may have only a leftover or a spare on its ledge" {
+  var summer = third_morning()
+  summer.choose(named(summer, "Rose Wentletrap"))
+  expect summer.bring_home()
+  text = json.encode(summer)
+  ids = List.filled_by(30, id => Size(id))
+  accepted =
+    ids.filter(id => from_save(text.replace(`"ledge":[8,2]`, "\"ledge\":[{id}]")) is not none)
+  expect titles(summer, accepted) == "Sky Moon Snail, Amber Bubble, Indigo Bubble"
 }
