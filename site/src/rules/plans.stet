@@ -63,18 +63,30 @@ fn menus() -> List<List<Crab>> {
 
 pub data Best { plan: Plan, pearls: Int }
 
-// Tries every plan. Of those that earn the most, this returns one that needs the fewest snacks.
-pub fn best(pool: Pool, finds: [ShellId]) -> Best? {
+// Tries every plan. Of those that earn the most, this returns one with no spare if it can, and then
+// with the fewest snacks.
+pub fn best(pool: Pool, finds: [ShellId], spares: [ShellId]) -> Best? {
   proved require every find in finds { pool.is_vacant(find) }
+  proved require every spare in spares { pool.is_vacant(spare) and not finds.has(spare) }
 
   var leader: Best? = none
   for snacks in menus() {
+    for find in finds { consider(edit leader, Plan { snacks, find }, pool) }
+  }
+
+  for snacks in menus() {
     for find in finds {
-      plan = Plan { snacks, find }
-      pearls = score_of(plan.outcome(pool, 0)).pearls()
-      if pearls > (leader?.pearls else -1) { leader = Best { plan, pearls } }
+      for spare in spares { consider(edit leader, Plan { snacks, find, spare }, pool) }
     }
   }
 
   leader
+}
+
+// The plan that was tried first wins a tie.
+fn consider(edit leader: Best?, plan: Plan, pool: Pool) {
+  proved require outcomes.can_offer(pool, plan.find, plan.spare)
+
+  pearls = score_of(plan.outcome(pool, 0)).pearls()
+  if pearls > (leader?.pearls else -1) { leader = Best { plan, pearls } }
 }

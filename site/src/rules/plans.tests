@@ -22,7 +22,8 @@ test "the best plan feeds a crab just enough to mend the chain" {
   var pool =
     pool_in_whelks([90, 80, 70, 60, 50, 40, 30, 20, 10], [80, 73, 68, 50, 40, 30, 20, 10, 5])
   finds = [pool.add_shell(shell(50)), pool.add_shell(shell(90))]
-  expect best(pool, finds) == Best { plan: Plan { snacks: [:otis, :otis], find: 10 }, pearls: 18 }
+  expect best(pool, finds, [])
+    == Best { plan: Plan { snacks: [:otis, :otis], find: 10 }, pearls: 18 }
 }
 
 test "no snacks, in any order, earn more than the best plan, or as much with fewer" (
@@ -35,7 +36,7 @@ test "no snacks, in any order, earn more than the best plan, or as much with few
     finds.push(pool.add_shell(shell(stray.shell_size, species: stray.species)))
   }
 
-  leader = best(pool, finds) else panic("there are finds")
+  leader = best(pool, finds, []) else panic("there are finds")
   expect finds.has(leader.plan.find) and leader.plan.snacks.size <= 3
   expect score_of(leader.plan.outcome(pool, 1)).pearls() == leader.pearls
 
@@ -48,4 +49,32 @@ test "no snacks, in any order, earn more than the best plan, or as much with few
         or (pearls == leader.pearls and snacks.size >= leader.plan.snacks.size)
     }
   }
+}
+
+test "no plan with a spare beats the best, which has no spare if it can, and then the fewest snacks" (
+  lodgers: [Lodger; 9],
+  strays: [Lodger; 4],
+) {
+  set_time_limit(120s)
+  var pool = crowded_pool(lodgers), empties = List<ShellId>()
+  for stray in strays {
+    empties.push(pool.add_shell(shell(stray.shell_size, species: stray.species)))
+  }
+
+  leader = best(pool, empties[..2], empties[2..]) else panic("there are finds")
+  var standings = List<(Int, Bool, Int)>()
+  for snacks in menus() {
+    for find in empties[..2] {
+      for spare in [none, some(empties[2]), some(empties[3])] {
+        standings.push(standing(Plan { snacks, find, spare }, pool))
+      }
+    }
+  }
+
+  expect standings.max() == standing(leader.plan, pool)
+  expect standing(leader.plan, pool).0 == leader.pearls
+}
+
+fn standing(plan: Plan, pool: Pool) -> (Int, Bool, Int) {
+  (score_of(plan.outcome(pool, 1)).pearls(), plan.spare is none, -Int(plan.snacks.size))
 }

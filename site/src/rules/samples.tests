@@ -39,13 +39,22 @@ pub fn crowded_pool(lodgers: [Lodger; 9]) -> Pool {
   Pool(sizes, homes)
 }
 
-pub data Day { snacks: [Crab?; 3], pick: u8 }
+pub data Day { snacks: [Crab?; 3], pick: u8, spare: u8 = 0, keeps: [Bool; 4] = [false; 4] }
 
-// A summer that's been played up to this visit, whose snacks and find are chosen but not yet home.
+// A summer that's been played up to this visit, whose snacks, find and spare are chosen but not yet
+// home.
 pub fn planned_summer(seed: Int, days: [Day; 12], visit: Visit) -> Summer {
   var season = Summer(seed)
   for day in days[..visit] {
-    if season.bring_home() { _ = season.turn_tide() }
+    if season.bring_home() {
+      for i, loose in season.keepable() {
+        if day.keeps[i] { _ = season.keep(loose) } else { season.let_go(loose) }
+      }
+
+      _ = season.turn_tide()
+    }
+
+    season.set_out(season.spares.get(day.spare % 3))
     for crab in day.snacks.filter_map(snack => snack) { season.feed(crab) }
     season.choose(season.finds[day.pick % season.finds.size])
   }

@@ -16,7 +16,7 @@ pub const ledge_places = 2
 pub type Visit = Int where 1 <= it <= visits_per_summer
 
 // How a visit went, and the most pearls that it could have earned.
-pub data Entry { find: ShellId, score: Score, best: Int }
+pub data Entry { find: ShellId, spare: ShellId? = none, score: Score, best: Int }
 
 pub fn Entry.is_perfect(self) -> Bool { @score.pearls() == @best }
 
@@ -29,6 +29,7 @@ pub type Summer {
   pub readonly finds: List<ShellId>,
   pub readonly snacks: List<Crab> = [],
   pub readonly choice: ShellId? = none,
+  pub readonly spare_out: ShellId? = none,
   // The spares are what was on the ledge this morning, and `ledge` is what's on it now.
   pub readonly spares: List<ShellId> = [],
   pub readonly ledge: List<ShellId> = [],
@@ -44,11 +45,16 @@ pub type Summer {
   claim fits_on_ledge(@spares) and fits_on_ledge(@ledge)
   // allow(slow-guard): the sizes are tested first.
   claim every spare in @spares { @morning.is_vacant(spare) and not @finds.has(spare) }
+  claim if @spare_out is some(spare) { @spares.has(spare) }
   claim @log.size == @visit or @ledge == @spares
   // One find came home on each earlier visit, and at most one has today.
   claim @log.size == @visit - 1 or (@log.size == @visit and @choice is not none)
   claim every entry in @log { entry.find < @morning.shells.size }
+  claim every entry in @log {
+    if entry.spare is some(spare) { spare < @morning.shells.size }
+  }
   claim if @log.size == @visit { @log.last()?.find == @choice }
+  claim if @log.size == @visit { @log.last()?.spare == @spare_out }
   // The tenants are in order of date, and all of them arrived before today.
   claim every i in 1..@morning.stays.size { @morning.stays[i - 1].visit <= @morning.stays[i].visit }
   claim every stay in @morning.stays { stay.visit < @visit }
@@ -122,16 +128,17 @@ pub fn Summer.is_settled(self) -> Bool { @log.size == @visit }
 pub fn Summer.is_over(self) -> Bool { @log.size == visits_per_summer }
 pub fn Summer.snacks_left(self) -> Int { snacks_per_visit - @snacks.size }
 
-// The exchange that the chosen find would start, or did start once the visit is settled.
+// The chains that the chosen find and spare would start, or did start once the visit is settled.
 pub fn Summer.outcome(self) -> Outcome? {
   claim result?.first.find == @choice
   claim if result is some(outcome) {
     is_as_fed(self, outcome.before())
+      and outcome.spare() == @spare_out
       and outcome.after().stays
         == @morning.stays + outcome.moves().map(move => exchange.stay_after(move, @visit))
   }
 
-  Plan { snacks: @snacks, find: try @choice }.outcome(@morning, @visit)
+  Plan { snacks: @snacks, find: try @choice, spare: @spare_out }.outcome(@morning, @visit)
 }
 
 // Why a crab stays out of that exchange. Returns none if it moves, or if no find is chosen.
@@ -152,7 +159,12 @@ fn Summer.snacks_to_move(self, crab: Crab) -> Size? {
   for extra in 1..=@snacks_left() {
     invariant every fewer in 1..extra { not moves_if_fed(self, crab, fewer) }
 
-    plan = Plan { snacks: copy @snacks + List.filled(extra, crab), find: try @choice }
+    plan = Plan {
+      snacks: copy @snacks + List.filled(extra, crab),
+      find: try @choice,
+      spare: @spare_out,
+    }
+
     if plan.outcome(@morning, @visit).has_moved(crab) { return extra }
   }
 
@@ -230,13 +242,14 @@ pub fn Summer.keepable(self) -> List<ShellId> {
 pub fn Summer.is_keeping_time(self) -> Bool { @is_settled() and not @is_over() }
 
 pub fn Summer.best(self) -> Best {
-  plans.best(@morning, @finds) else panic("there's always a find on the beach")
+  plans.best(@morning, @finds, @spares) else panic("there's always a find on the beach")
 }
 
 pub type Step =
   | feed(Crab)
   | take_back_snack(Crab)
   | choose(ShellId)
+  | set_out(ShellId?)
   | bring_home
   | keep(ShellId)
   | let_go(ShellId)
@@ -258,6 +271,7 @@ pub fn Summer.play(edit self, step: Step) -> Bool {
     :feed(crab) => @feed(crab)
     :take_back_snack(crab) => @take_back_snack(crab)
     :choose(find) => @choose(find)
+    :set_out(spare) => @set_out(spare)
     :bring_home => return @bring_home()
     :keep(shell) => return @keep(shell)
     :let_go(shell) => @let_go(shell)
@@ -299,11 +313,23 @@ pub fn Summer.choose(edit self, find: ShellId) {
   if not @is_settled() and @finds.has(find) { @choice = find }
 }
 
+pub fn Summer.set_out(edit self, spare: ShellId?) {
+  claim identical(self, Summer { ..old self, spare_out: @spare_out })
+  claim if @is_settled() { identical(self, old self) }
+  claim if not @is_settled() {
+    @spare_out
+      == if spare is some(shell) and not @ledge.has(shell) { old @spare_out } else { spare }
+  }
+
+  if @is_settled() or (spare is some(shell) and not @spares.has(shell)) { return }
+  @spare_out = spare
+}
+
 // Returns false if no find is chosen, or today's is already home.
 pub fn Summer.bring_home(edit self) -> Bool {
   claim result == (not (old self).is_settled() and old @choice is not none)
   claim if result { @is_settled() } else { identical(self, old self) }
-  claim identical(self, Summer { ..old self, log: @log })
+  claim identical(self, Summer { ..old self, ledge: @ledge, log: @log })
 
   // The forecast comes true, and the log gains just its entry.
   claim if result and (old self).outcome() returns some(forecast) and @pool() returns evening {
@@ -311,16 +337,26 @@ pub fn Summer.bring_home(edit self) -> Bool {
       and @log.last() is some(entry)
       and @log == old @log + [entry]
       and entry.find == forecast.first.find
+      and entry.spare == forecast.spare()
       and entry.score == plans.score_of(forecast)
+  }
+
+  // A spare stays on the ledge if, and only if, it ends up empty.
+  claim if result and @pool() returns evening {
+    @ledge == (old @ledge).filter(spare => evening.is_vacant(spare))
   }
 
   if @is_settled() { return false }
   outcome = @outcome() else return false
-  @log.push(Entry {
+  entry = Entry {
     find: outcome.first.find,
+    spare: @spare_out,
     score: plans.score_of(outcome),
     best: @best().pearls,
-  })
+  }
+
+  @log.push(entry)
+  @ledge.retain(spare => outcome.after().is_vacant(spare))
 
   true
 }
@@ -357,7 +393,10 @@ pub fn Summer.turn_tide(edit self) -> Bool {
   require has_sound_ledge(self)
   claim result == ((old self).is_settled() and old @visit < 12)
   claim if result { @visit == old @visit + 1 } else { identical(self, old self) }
-  claim if result { @snacks.is_empty() and @choice is none }
+  claim if result {
+    @snacks.is_empty() and @choice is none and @spare_out is none
+  }
+
   claim @log == old @log and @seed == old @seed and @ledge == old @ledge
 
   // The tide moves nobody, and leaves every list of tenants as it was.
@@ -398,6 +437,7 @@ pub fn Summer.turn_tide(edit self) -> Bool {
     morning,
     spurts,
     finds,
+    spare_out: none,
     spares,
     ledge: spares,
     log: @log,

@@ -203,3 +203,48 @@ test "once the find is home, a save may have only a leftover or a spare on its l
     ids.filter(id => from_save(text.replace(`"ledge":[8,2]`, "\"ledge\":[{id}]")) is not none)
   expect titles(summer, accepted) == "Sky Moon Snail, Amber Bubble, Indigo Bubble"
 }
+
+test "only a spare can be set out, and only while planning" {
+  var summer = fourth_morning()
+  summer.set_out(9)
+  summer.set_out(each(0, 8, 18, 99))
+  expect summer.spare_out == 9 and not summer.bring_home()
+  summer.choose(named(summer, "Rose Star Shell"))
+  expect summer.bring_home()
+  summer.set_out(each(none, some(2)))
+  expect summer.spare_out == 9 and summer.log[3].spare == 9
+}
+
+test "a spare that a crab has moved into can't be kept, in play or by editing the save" {
+  var summer = fourth_morning()
+  summer.set_out(9)
+  summer.choose(named(summer, "Rose Star Shell"))
+  expect summer.bring_home()
+  _ = summer.keep(9)
+  expect titles(summer, summer.ledge) == "Sky Moon Snail"
+  expect titles(summer, summer.keepable()) == "Rose Conch, Indigo Whelk, Sky Moon Snail"
+
+  text = json.encode(summer)
+  (sound_part, damage) = each(
+    (`"ledge":[2]`, `"ledge":[2,9]`),
+    (`"spare_out":9`, `"spare_out":8`),
+    (`"spare":9`, `"spare":2`),
+    (`"log":[{"find":9,`, `"log":[{"find":9,"spare":99,`),
+  )
+  expect text.contains(sound_part) and from_save(text.replace(sound_part, damage)) is none
+}
+
+test "a summer with spares reads back at every point, and no visit beats its best" (
+  seed: Int,
+  days: [samples.Day; 12],
+  visit: Visit,
+) {
+  set_time_limit(120s)
+  var summer = samples.planned_summer(seed, days, visit)
+  expect from_save(json.encode(summer)) == summer
+  expect summer.bring_home() and from_save(json.encode(summer)) == summer
+  for shell in summer.keepable() {
+    _ = summer.keep(shell)
+    expect from_save(json.encode(summer)) == summer
+  }
+}
