@@ -42,6 +42,7 @@ pub live log: List<Entry> = if play_show.running {
   @season.log
 }
 
+pub live ledge = if play_show.running { @season.spares } else { @season.ledge }
 pub live pearls = @log.sum(entry => entry.score.pearls())
 
 // Apart from starting over, this is the only way to change the save (see the claims in app.stet).
@@ -65,6 +66,12 @@ pub fn bring_home() {
   Window.scroll_into_view("scene")
   if not Window.matches_media("(prefers-reduced-motion: reduce)") { play_show() }
 }
+
+pub fn keep(shell: ShellId) {
+  if not play(:keep(shell)) { toasts.show("The ledge is full. It holds two shells, so let one go first.") }
+}
+
+pub fn let_go(shell: ShellId) { play(:let_go(shell)) }
 
 action play_show() {
   restart if running

@@ -1,7 +1,15 @@
 // Steps and questions that the page tests share.
-import test_tabs { BrowserTab, css }
+import json
+import test_tabs { BrowserTab, css, open_tab }
+import ./rules/summer { Summer }
 
 pub fn text(tab: BrowserTab, selector: Str) -> Text { tab.texts(css(selector)).join(" | ") }
+
+pub fn open_at(season: Summer) -> BrowserTab {
+  tab = open_tab("/")
+  tab.store(:local, "summer", json.encode(season))
+  tab
+}
 
 pub fn bring_home(tab: BrowserTab, find: Str) {
   tab.click(find)

@@ -3,6 +3,7 @@ import ./rules/crabs { Crab, Feature }
 import ./rules/outcomes { Outcome }
 import ./rules/heirlooms { Tenancy }
 import ./rules/opinions { Opinion }
+import ./rules/pool { Pool, ShellId }
 import ./rules/shells { Shell, Species }
 import ./rules/staying { Reason }
 
@@ -38,6 +39,10 @@ fn listing(items: [Text]) -> Text {
 
 pub fn names(family: [Crab]) -> Text { listing(family.map(crab => "{crab.title}")) }
 
+pub fn shell_names(pool: Pool, shells: [ShellId]) -> Text {
+  "the {listing(shells.map(shell => pool.shells[shell].title()))}"
+}
+
 pub fn feeding(snacks: [Crab]) -> Text {
   var helpings = List<Text>()
   for crab in Crab.all {
@@ -69,7 +74,7 @@ pub table headline(moved: Size) -> Text {
   else => "A chain of {moved}!"
 }
 
-pub fn aftermath(outcome: Outcome) -> Text {
+pub fn aftermath(outcome: Outcome, unkept: [ShellId]) -> Text {
   cramped = Crab.all.filter(crab => not outcome.after().opinion_of_home(crab).fit.is_comfy)
   comfort = match cramped.size {
     0 => "Everyone has room."
@@ -77,7 +82,7 @@ pub fn aftermath(outcome: Outcome) -> Text {
     else => "{names(cramped)} are still cramped."
   }
 
-  "{comfort} The tide takes the {outcome.after().shells[outcome.first.leftover].title()}."
+  "{comfort} The tide takes {if unkept.is_empty() { "nothing" } else { shell_names(outcome.after(), unkept) }}."
 }
 
 // Tells of the most lived-in shell that changed hands, if any was a hand-me-down.

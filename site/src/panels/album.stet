@@ -19,6 +19,7 @@ pub view Album() {
 
 fn whereabouts(id: ShellId) -> Text {
   if game.family.resident(id) is some(crab) { return "Home to {crab.title}" }
+  if game.ledge.has(id) { return "On the ledge" }
   is_ashore = game.season.finds.has(id) and game.log.size < game.season.visit
   if is_ashore { "Washed back up" } else { "Out with the tide" }
 }

@@ -4,6 +4,7 @@ import ../rules/outcomes { Outcome }
 import ../rules/summer { Entry }
 import ../words
 import ./chain { Chain }
+import ./ledge { Keeping }
 
 pub view Result(outcome: Outcome, entry: Entry) {
   <section class="panel result" aria-labelledby="result-title">
@@ -16,10 +17,11 @@ pub view Result(outcome: Outcome, entry: Entry) {
     </header>
     <Chain chain={outcome.first}/>
     <div>
-      <p id="aftermath">{words.aftermath(outcome)}</p>
+      <p id="aftermath" role="status">{words.aftermath(outcome, game.season.unkept())}</p>
       if words.heritage(outcome) is some(news) { <p id="heritage">{news}</p> }
     </div>
-    if not game.season.is_over() {
+    if game.season.is_keeping_time() {
+      <Keeping/>
       <button
         class="primary"
         autofocus

@@ -58,6 +58,15 @@ pub fn Pool.is_vacant(self, shell: ShellId) -> Bool {
   shell < @shells.size and not @homes.has(shell)
 }
 
+pub fn Pool.is_too_small_for_anyone(self, shell: ShellId) -> Bool {
+  // A shell that's marked so is never one that a crab would take.
+  claim if result {
+    every crab: Crab { not @wants(crab, shell) }
+  }
+
+  @sizes.all(size => @shells[shell].size < size)
+}
+
 pub fn Pool.resident(self, shell: ShellId) -> Crab? {
   claim every crab: Crab { (result == crab) == (@home_of(crab) == shell) }
 

@@ -32,3 +32,9 @@ test "the elder of two crabs of one size gets the shell, and stands ahead in the
   expect pool.offer(conch, 1)?.crab == :wren
   expect pool.line_up()[7..] == [:wren, :pip]
 }
+
+test "a shell is too small for anyone only if the smallest crab can't enter it" {
+  var pool = settled_pool()
+  (tiny, just_enough) = (pool.add_shell(shell(9)), pool.add_shell(shell(10)))
+  expect pool.is_too_small_for_anyone(tiny) and not pool.is_too_small_for_anyone(just_enough)
+}

@@ -238,6 +238,9 @@ pub fn Summer.keepable(self) -> List<ShellId> {
   }
 }
 
+// What the tide would take if it turned now.
+pub fn Summer.unkept(self) -> List<ShellId> { @keepable().filter(shell => not @ledge.has(shell)) }
+
 // Shells can be kept or let go once the find is home, if there's a visit still to come.
 pub fn Summer.is_keeping_time(self) -> Bool { @is_settled() and not @is_over() }
 

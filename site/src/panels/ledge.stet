@@ -1,0 +1,55 @@
+// Choosing which shells stay on the ledge.
+import ../art/shell_art
+import ../game
+import ../rules/pool { ShellId }
+import ../rules/summer { ledge_places }
+import ../words
+
+pub view Keeping() {
+  <div class="keeping" role="group" aria-labelledby="ledge-title">
+    <p>
+      <strong id="ledge-title">"The ledge "</strong>
+      <span id="places">
+        "has {game.season.ledge.size} of {ledge_places} places filled. Keep a shell to set out on a later visit."
+      </span>
+    </p>
+    <ul>
+      for id in game.season.keepable() { <Keepsake id={id}/> }
+    </ul>
+  </div>
+}
+
+view Keepsake(id: ShellId) {
+  live title = game.family.shells[id].title()
+  live is_kept = game.season.ledge.has(id)
+
+  <li class="spare" class.kept={@is_kept}>
+    <Particulars id={id}/>
+    <span class="fate">
+      <button
+        class="small"
+        aria-label={if @is_kept { "Let go of the {@title}" } else { "Keep the {@title}" }}
+        aria-describedby="particulars-{id}"
+        on.click={if @is_kept { game.let_go(id) } else { game.keep(id) }}
+      >
+        if @is_kept { "Let go" } else { "Keep" }
+      </button>
+      <small>
+        if @is_kept { "On the ledge" } else { "For the tide" }
+      </small>
+    </span>
+  </li>
+}
+
+view Particulars(id: ShellId) {
+  live shell = game.family.shells[id]
+
+  <shell_art.Portrait shell={@shell}/>
+  <span class="particulars">
+    <strong>{@shell.title()}</strong>
+    <span id="particulars-{id}">
+      <small>"{@shell.size} mm · {words.features(@shell.species)}"</small>
+      if game.family.is_too_small_for_anyone(id) { " " <em>"too small for anyone"</em> }
+    </span>
+  </span>
+}
