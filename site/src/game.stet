@@ -60,6 +60,7 @@ pub fn feed(crab: Crab) {
 
 pub fn take_back_snack(crab: Crab) { play(:take_back_snack(crab)) }
 pub fn choose(find: ShellId) { play(:choose(find)) }
+pub fn set_out(spare: ShellId?) { play(:set_out(spare)) }
 
 pub fn bring_home() {
   if not play(:bring_home) { return }

@@ -1,6 +1,7 @@
 // The sentences that the page makes from the state of the pool.
 import ./rules/crabs { Crab, Feature }
 import ./rules/outcomes { Outcome }
+import ./rules/exchange { Exchange }
 import ./rules/heirlooms { Tenancy }
 import ./rules/opinions { Opinion }
 import ./rules/pool { Pool, ShellId }
@@ -67,11 +68,21 @@ pub fn excuse(reason: Reason) -> Text {
   }
 }
 
-pub table headline(moved: Size) -> Text {
-  0    => "Nobody moved"
-  1    => "One crab moved house"
-  9    => "All nine moved house!"
-  else => "A chain of {moved}!"
+pub fn leftover_forecast(chain: Exchange) -> Text {
+  "The {sized(chain.after.shells[chain.leftover])} would be left over."
+}
+
+pub fn spare_forecast(chain: Exchange) -> Text {
+  if chain.leftover != chain.find { return leftover_forecast(chain) }
+  "The {sized(chain.after.shells[chain.find])} would go back on the ledge."
+}
+
+pub table headline(moved: Size, has_two_chains: Bool) -> Text {
+  0 | _     => "Nobody moved"
+  1 | _     => "One crab moved house"
+  9 | _     => "All nine moved house!"
+  _ | false => "A chain of {moved}!"
+  _ | true  => "{moved} moved in two chains!"
 }
 
 pub fn aftermath(outcome: Outcome, unkept: [ShellId]) -> Text {

@@ -2,10 +2,13 @@ import ./rules/pool { Pool }
 import ./rules/samples { settled_pool, shell }
 
 test headline {
-  0 => "Nobody moved"
-  1 => "One crab moved house"
-  2 => "A chain of 2!"
-  9 => "All nine moved house!"
+  0, false => "Nobody moved"
+  1, false => "One crab moved house"
+  2, false => "A chain of 2!"
+  9, false => "All nine moved house!"
+  1, true  => "One crab moved house"
+  2, true  => "2 moved in two chains!"
+  9, true  => "All nine moved house!"
 }
 
 test excuse {

@@ -44,6 +44,5 @@ footer { display: flex; flex: 1; flex-wrap: wrap; gap: 0.75rem 1.25rem; }
 .forecast { display: grid; flex: 100 1 20rem; align-content: start; gap: 0.3rem; }
 .forecast strong { font-size: 1.05rem; }
 .verdict { display: flex; flex-wrap: wrap; align-items: center; gap: 0.25rem 0.6rem; }
-#leftover { color: var(--faded); }
 mark { padding: 0.15rem 0.5rem; background: var(--sunlight); color: var(--gold); font-weight: 600; }
 .choices { display: grid; flex: 1 0 10rem; align-content: start; gap: 0.4rem; }

@@ -1,4 +1,4 @@
-// Choosing today's find.
+// Choosing today's find, and a spare to go with it.
 import icons { Icon }
 import ../art/shell_art
 import ../game
@@ -6,7 +6,8 @@ import ../rules/outcomes { Outcome }
 import ../rules/plans
 import ../rules/pool { ShellId }
 import ../words
-import ./chain { Chain }
+import ./chain { Chains }
+import ./ledge { SettingOut }
 
 pub view Beach() {
   var hints_given = 0
@@ -25,6 +26,7 @@ pub view Beach() {
     <div class="finds" role="radiogroup" aria-label="Today's finds">
       for find in game.season.finds { <Find id={find}/> }
     </div>
+    if not game.ledge.is_empty() { <SettingOut/> }
     <footer>
       <div class="forecast" role="status">
         if game.outcome is some(outcome) {
@@ -48,12 +50,16 @@ pub view Beach() {
 
 view Hint(names_snacks: Bool) {
   live find = game.family.shells[game.best.plan.find].title()
+  live spare = match game.best.plan.spare {
+    some(id) => " with the {game.family.shells[id].title()} set out"
+    none => if game.ledge.is_empty() { "" } else { " with no spare" }
+  }
 
   <mark id="hint">
     if names_snacks {
-      "Try the {@find}, and {words.feeding(game.best.plan.snacks)}."
+      "Try the {@find}{@spare}, and {words.feeding(game.best.plan.snacks)}."
     } else {
-      "Try the {@find}."
+      "Try the {@find}{@spare}."
     }
   </mark>
 }
@@ -95,8 +101,5 @@ view Forecast(outcome: Outcome) {
       <span id="par" class="tag">"{game.best.pearls} possible"</span>
     }
   </p>
-  <Chain chain={outcome.first}/>
-  <p id="leftover">
-    "The {words.sized(outcome.after().shells[outcome.first.leftover])} would be left over."
-  </p>
+  <Chains outcome={outcome} is_forecast={true}/>
 }

@@ -4,7 +4,7 @@ import ../rules/outcomes { Outcome }
 import ../sound
 import ../stage/script { Act, Cue }
 import ../words
-import ./chain { Chain }
+import ./chain { Chains }
 
 const field_notes = [
   "Wild hermit crabs really do line up by size to swap shells. Biologists call it a vacancy chain.",
@@ -42,7 +42,7 @@ pub view Commentary(outcome: Outcome, cue: Cue) {
       <h2 id="caption" aria-live="polite">{caption(cue.act, outcome)}</h2>
       <button autofocus on.click={game.end_show()}>"Skip"</button>
     </header>
-    <Chain chain={outcome.first} landed={@landed}/>
+    <Chains outcome={outcome} landed={@landed}/>
     <p><strong>"Field note. "</strong>{field_notes[(game.season.visit - 1) % field_notes.size]}</p>
   </section>
 }

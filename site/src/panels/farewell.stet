@@ -18,7 +18,8 @@ pub view Farewell() {
     <dl>
       <div><dt>"Pearls"</dt><dd>"{game.pearls}"</dd></div>
       <div>
-        <dt>"Longest chain"</dt><dd>"{game.log.map(entry => entry.score.moved).max() else 0}"</dd>
+        <dt>"Most crabs moved"</dt>
+        <dd>"{game.log.map(entry => entry.score.moved).max() else 0}"</dd>
       </div>
       <div><dt>"Perfect visits"</dt><dd>"{game.log.count(entry => entry.is_perfect())}"</dd></div>
     </dl>

@@ -16,7 +16,7 @@ test "the logbook has a row for each visit" {
   tab.click("Logbook")
   expect tab.is_visible("Bring a shell home, and the visit will be written up here.")
   bring_home(tab, "Sky Miter")
-  expect text(tab, "tbody tr > *") == "1 | 34 mm Sky Miter | 6 | 7 | 13 | 18"
+  expect text(tab, "tbody tr > *") == "1 | 34 mm Sky Miter | None | 6 | 7 | 13 | 18"
 }
 
 test "the summer ends after twelve visits, with totals that agree with the notebook" {
@@ -32,8 +32,9 @@ test "the summer ends after twelve visits, with totals that agree with the noteb
     == "The family heirloom is the {treasure}, which has housed {Set.of(tenants).size} crabs."
 
   tab.click("Logbook")
-  (pearls, possible) = (column(tab, 5), column(tab, 6))
+  (pearls, possible) = (column(tab, 6), column(tab, 7))
   perfect = List.filled_by(12, i => pearls[i] == possible[i]).count(is_equal => is_equal)
+  expect text(tab, ".farewell dt") == "Pearls | Most crabs moved | Perfect visits"
   expect text(tab, ".farewell dd") == "{pearls.sum()} | 9 | {perfect}"
   expect tab.count(css(".days .perfect")) == perfect
   expect pearls.sum() < 130 and text(tab, "#rank") == "Beachcomber"

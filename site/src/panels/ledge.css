@@ -1,5 +1,5 @@
-.keeping { display: grid; gap: 0.4rem; }
-#places, small { color: var(--faded); }
+.keeping, .setting-out { display: grid; gap: 0.4rem; }
+.muted, small { color: var(--faded); }
 ul { display: grid; grid-template-columns: repeat(auto-fill, minmax(min(19rem, 100%), 1fr)); gap: 0.5rem; margin: 0; padding: 0; }
 
 .spare {
@@ -20,3 +20,12 @@ ul { display: grid; grid-template-columns: repeat(auto-fill, minmax(min(19rem, 1
 small, em { font-size: 0.76rem; }
 em { color: var(--coral); }
 .fate { display: grid; flex: none; gap: 0.1rem; width: 5rem; margin-inline-start: auto; text-align: center; }
+
+.options { display: flex; flex-wrap: wrap; gap: 0.5rem; }
+label.spare { position: relative; flex: 1 1 14rem; min-height: 2.75rem; padding-inline-start: 1.4rem; border: 2px solid transparent; background: #f7ebcf; font-weight: 400; }
+label.spare:first-child { flex: 0 0 auto; padding-inline-end: 1rem; }
+label.spare:hover { border-color: #d9c391; }
+label.spare:has(:checked) { border-color: var(--sea); background: var(--shallows); }
+label.spare:has(:focus-visible) { outline: 2px solid var(--sea); outline-offset: 2px; }
+label.spare input { position: absolute; inset: 0; z-index: 1; width: 100%; height: 100%; margin: 0; opacity: 0; cursor: pointer; }
+.tick { position: absolute; inset: 0.2rem auto auto 0.25rem; color: var(--sea); font-size: 1rem; }

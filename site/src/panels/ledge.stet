@@ -1,15 +1,50 @@
-// Choosing which shells stay on the ledge.
+// Choosing which spare to set out, and which shells stay on the ledge.
+import icons { Icon }
 import ../art/shell_art
 import ../game
 import ../rules/pool { ShellId }
 import ../rules/summer { ledge_places }
 import ../words
 
+pub view SettingOut() {
+  <div class="setting-out" role="radiogroup" aria-labelledby="spares-title">
+    <p>
+      <strong id="spares-title">"Set out a spare "</strong>
+      <span class="muted">"to start a second chain when the find's has ended."</span>
+    </p>
+    <div class="options">
+      <SpareOption id={none} name="No spare"><strong>"No spare"</strong></SpareOption>
+      for id in game.ledge {
+        <SpareOption id={id} name={game.family.shells[id].title()}>
+          <Particulars id={id}/>
+        </SpareOption>
+      }
+    </div>
+  </div>
+}
+
+view SpareOption(id: ShellId?, name: Str, children: view()) {
+  live is_chosen = game.season.spare_out == id
+
+  <label class="spare">
+    <input
+      type="radio"
+      name="spare"
+      aria-label={name}
+      aria-describedby={if id is some(shell) { "particulars-{shell}" } else { none }}
+      checked={@is_chosen}
+      on.change={game.set_out(id)}
+    />
+    if @is_chosen { <span class="tick"><Icon name={icons.check}/></span> }
+    children()
+  </label>
+}
+
 pub view Keeping() {
   <div class="keeping" role="group" aria-labelledby="ledge-title">
     <p>
       <strong id="ledge-title">"The ledge "</strong>
-      <span id="places">
+      <span id="places" class="muted">
         "has {game.season.ledge.size} of {ledge_places} places filled. Keep a shell to set out on a later visit."
       </span>
     </p>

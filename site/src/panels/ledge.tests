@@ -52,6 +52,115 @@ test "the keyboard can keep a shell and let it go, without losing its place" {
   expect kept(tab) == "" and tab.is_focused("Keep the Amber Bubble")
 }
 
+test "a spare that nobody wants changes nothing, and goes back on the ledge" {
+  tab = open_at(samples.after_visits([("Indigo Bubble", "Amber Bubble")]))
+  expect tab.is_checked("No spare")
+  expect text(tab, ".spare:last-child :is(strong, small, em)")
+    == "Amber Bubble | 11 mm · light · narrow · dome | too small for anyone"
+  tab.click("Amber Bubble")
+  expect tab.is_disabled("Bring it home")
+    and text(tab, ".spare:has(.tick) strong") == "Amber Bubble"
+  tab.click("Rose Turban")
+  expect text(tab, "#second-chain :is(p, li)")
+    == "Then the spare: Amber Bubble, which nobody wants | The 11 mm Amber Bubble would go back on the ledge."
+  bring_home(tab, "Rose Turban")
+  expect text(tab, "#pearls") == "28 pearls"
+    and text(tab, "#result-title").starts_with("A chain of")
+  expect kept(tab) == "Amber Bubble"
+  expect text(tab, "#aftermath").ends_with("The tide takes the Sky Moon Snail.")
+  tab.click("Keep the Sky Moon Snail")
+  tab.click("Let the tide turn")
+  expect text(tab, ".spare strong") == "No spare | Amber Bubble | Sky Moon Snail"
+  expect tab.is_checked("No spare")
+}
+
+fn hints(tab: BrowserTab) -> Text {
+  tab.click("Hint")
+  first = text(tab, "#hint")
+  tab.click("Another hint")
+  "{first} | {text(tab, "#hint")}"
+}
+
+test "the forecast shows the two chains apart, and follows the spare as it's changed" {
+  tab = open_at(third_morning())
+  expect text(tab, ".find strong") == "Rose Wentletrap | Lemon Miter | Sky Turban"
+  tab.click("Rose Wentletrap")
+  alone = tab.screen()
+  expect text(tab, "#sum, .chain li, #member-clem .staying small")
+    == "1 would move + 3 with room = 4 pearls | Duchess | must grow 3 mm"
+  tab.click("Sky Moon Snail")
+  expect text(tab, "#sum, #par") == "6 would move + 8 with room = 14 pearls | 17 possible"
+  expect text(tab, "#first-chain :is(p, li)")
+    == "First, the find: Rose Wentletrap | Duchess | The 40 mm Indigo Bubble would be left over."
+  expect text(tab, "#second-chain li") == "Clem | Fitz | Juno | Wren | Pip"
+  expect text(tab, "#second-leftover") == "The 16 mm Rose Conch would be left over."
+  tab.click("No spare")
+  expect tab.screen() == alone
+  expect hints(tab)
+    == "Try the Rose Wentletrap with no spare. | Try the Rose Wentletrap with no spare, and feed only Otis (twice)."
+}
+
+test "the possible pearls and the hints take in the spares" {
+  tab = open_at(fourth_morning())
+  tab.click("Indigo Miter")
+  expect text(tab, "#par") == "18 possible"
+  plan = "Try the Indigo Miter with the Indigo Bubble set out"
+  expect hints(tab) == "{plan}. | {plan}, and feed only Duchess and Barnaby."
+  for step in ["Indigo Bubble", "Feed Duchess", "Feed Barnaby"] { tab.click(step) }
+  bring_home(tab, "Indigo Miter")
+  expect text(tab, "#earned") == "★ 18 of 18 possible pearls"
+
+  bare = samples.after_visits([
+    ("Indigo Bubble", none), ("Rose Turban", none), ("Rose Wentletrap", none),
+  ])
+  expect bare.best().pearls == 12
+}
+
+fn tenants(tab: BrowserTab, shell: Str) -> Text {
+  id = samples.named(fourth_morning(), shell)
+  tab.texts(css("#heirloom-{id} li")).map(line => "{line.cut(' ').0}").join(", ")
+}
+
+test "two chains come true, count a crab once, and leave two shells to choose from" {
+  tab = open_at(fourth_morning())
+  tab.click("Indigo Bubble")
+  bring_home(tab, "Rose Star Shell")
+  expect text(tab, "#first-chain li") == "Barnaby | Marge | Clem | Juno | Pip"
+  expect text(tab, "#second-chain li") == "Marge | Otis | Fitz | Wren"
+  expect text(tab, "#result-title, #earned") == "8 moved in two chains! | 17 of 18 possible pearls"
+  expect tenants(tab, "Rose Turban") == "Barnaby, Marge, Otis"
+  expect tenants(tab, "Indigo Bubble") == "Duchess, Marge"
+  expect kept(tab) == "Sky Moon Snail"
+  expect text(tab, "#aftermath").ends_with("The tide takes the Rose Conch and Indigo Whelk.")
+
+  (chosen, other) = each(("Rose Conch", "Indigo Whelk"), ("Indigo Whelk", "Rose Conch"))
+  tab.click("Keep the {chosen}")
+  tab.click("Keep the {other}")
+  expect tab.is_visible(full) and kept(tab) == "{chosen} | Sky Moon Snail"
+  tab.click("Logbook")
+  expect text(tab, "tbody tr:last-child > *")
+    .ends_with("Rose Star Shell | 40 mm Indigo Bubble | 8 | 9 | 17 | 18")
+}
+
+test "a find that nobody wanted can be kept and set out, and the reasons take it in" {
+  tab = open_at(samples.after_visits([("Sky Miter", none), ("Amber Auger", none)]))
+  bring_home(tab, "Amber Miter")
+  tab.click("Keep the Amber Miter")
+  tab.click("Let the tide turn")
+  expect not tab.texts(css(".album h3")).has("Amber Miter")
+  tab.click("Sky Turban")
+  expect text(tab, "#sum").ends_with("= 11 pearls")
+  expect text(tab, "#member-otis .staying small") == "nothing fits"
+
+  // The spares come next after the finds, and an arrow key chooses among them.
+  tab.press("tab")
+  tab.press("right")
+  tab.reload()
+  expect tab.is_checked("Amber Miter") and text(tab, "#sum").ends_with("= 15 pearls")
+  expect text(tab, "#second-chain li, #member-otis .staying small")
+    == "Fitz | Wren | best offer is ♥6"
+}
+
 test "two tabs can't both fill the ledge's last place" {
   var season = fourth_morning()
   season.set_out(9)

@@ -5,13 +5,14 @@ import ../game
 import ../rules/summer { Entry }
 import ../words
 
-data Row { visit: Int, find: Text, moved: Int, comfy: Int, pearls: Int, best: Int }
+data Row { visit: Int, find: Text, spare: Text, moved: Int, comfy: Int, pearls: Int, best: Int }
 pub Row is fields.Fields
 
 fn row_for(visit: Int, entry: Entry) -> Row {
   Row {
     visit,
     find: words.sized(game.family.shells[entry.find]),
+    spare: entry.spare.map(id => words.sized(game.family.shells[id])) else "None",
     moved: entry.score.moved,
     comfy: entry.score.comfy,
     pearls: entry.score.pearls(),
@@ -24,6 +25,7 @@ pub view Logbook() {
   live columns = [
     data_table.column("visit", "Visit"),
     data_table.column("find", "Find"),
+    data_table.column("spare", "Spare"),
     data_table.column("moved", "Moved", numeric: true),
     data_table.column("comfy", "With room", numeric: true),
     data_table.column("pearls", "Pearls", numeric: true),

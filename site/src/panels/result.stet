@@ -3,19 +3,19 @@ import ../game
 import ../rules/outcomes { Outcome }
 import ../rules/summer { Entry }
 import ../words
-import ./chain { Chain }
+import ./chain { Chains }
 import ./ledge { Keeping }
 
 pub view Result(outcome: Outcome, entry: Entry) {
   <section class="panel result" aria-labelledby="result-title">
     <header>
-      <h2 id="result-title">{words.headline(entry.score.moved)}</h2>
+      <h2 id="result-title">{words.headline(entry.score.moved, outcome.has_two_chains())}</h2>
       <span id="earned" class="tag" class.gold={entry.is_perfect()}>
         if entry.is_perfect() { "★ " }
         "{entry.score.pearls()} of {entry.best} possible pearls"
       </span>
     </header>
-    <Chain chain={outcome.first}/>
+    <Chains outcome={outcome}/>
     <div>
       <p id="aftermath" role="status">{words.aftermath(outcome, game.season.unkept())}</p>
       if words.heritage(outcome) is some(news) { <p id="heritage">{news}</p> }

@@ -42,6 +42,11 @@ pub fn Outcome.moves(self) -> List<Move> {
   if @second is some(second) { @first.moves + second.moves } else { @first.moves }
 }
 
+// Whether somebody moved in each of them.
+pub fn Outcome.has_two_chains(self) -> Bool {
+  not @first.moves.is_empty() and @second is some(second) and not second.moves.is_empty()
+}
+
 // A spare that ends up empty goes back on the ledge, so it isn't one of these.
 pub fn Outcome.leftovers(self) -> List<ShellId> {
   if @second is some(second) and second.leftover != second.find {

@@ -37,5 +37,6 @@ test "nor is a spare that a crab moves into and out of again" {
   (find, spare) = (pool.add_shell(shell(200)), pool.add_shell(shell(90)))
   outcome = run(pool, find, spare, 1)
   expect outcome.after().tenants(spare).map(stay => stay.crab) == [:duchess]
+  expect not outcome.has_two_chains()
   expect outcome.after().is_vacant(spare) and outcome.leftovers() == [find]
 }
