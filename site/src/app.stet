@@ -23,8 +23,8 @@ claim before game.start_over(_) {
 claim never uses Storage.set except [game.start_over, game.play]
 
 live tableau = match (game.outcome, game.cue) {
-  (some(outcome), some(cue)) => choreography.tableau_at(outcome, cue)
-  else => poses.at_rest(game.family)
+  (some(outcome), some(cue)) => choreography.tableau_at(outcome, game.ledge, cue)
+  else => poses.at_rest(game.family, spares: game.ledge)
 }
 
 view Page() {

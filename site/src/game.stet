@@ -25,10 +25,9 @@ pub live best = @season.best()
 
 // A visit is settled before its show begins, so cutting the show short can't strand a crab.
 var show_seconds = 0.0
-live move_count = @outcome?.moves().size else 0
 
-pub live cue: Cue? = if play_show.running {
-  script.cue_at(@show_seconds, @move_count)
+pub live cue: Cue? = if play_show.running and @outcome is some(outcome) {
+  script.cue_at(@show_seconds, outcome)
 } else {
   none
 }

@@ -41,7 +41,7 @@ fn listing(items: [Text]) -> Text {
 pub fn names(family: [Crab]) -> Text { listing(family.map(crab => "{crab.title}")) }
 
 pub fn shell_names(pool: Pool, shells: [ShellId]) -> Text {
-  "the {listing(shells.map(shell => pool.shells[shell].title()))}"
+  listing(shells.map(shell => pool.shells[shell].title()))
 }
 
 pub fn feeding(snacks: [Crab]) -> Text {
@@ -93,7 +93,8 @@ pub fn aftermath(outcome: Outcome, unkept: [ShellId]) -> Text {
     else => "{names(cramped)} are still cramped."
   }
 
-  "{comfort} The tide takes {if unkept.is_empty() { "nothing" } else { shell_names(outcome.after(), unkept) }}."
+  taken = if unkept.is_empty() { "nothing" } else { "the {shell_names(outcome.after(), unkept)}" }
+  "{comfort} The tide takes {taken}."
 }
 
 // Tells of the most lived-in shell that changed hands, if any was a hand-me-down.

@@ -67,6 +67,7 @@ pub view Backdrop() {
     d="M690 50 h60 L640 400 H500 Z M560 50 h30 L390 380 H320 Z M790 50 h26 L790 360 H720 Z M390 50 h44 L230 340 H150 Z"
   />
   <Rocks/>
+  <Ledge/>
   <Anemone x={74} y={168} scale={0.9} color="#f79ab4"/>
   <Anemone x={128} y={246} scale={0.6} color="#ffc98a"/>
   <Anemone x={908} y={204} scale={0.8} color="#b8f0c0"/>
@@ -97,6 +98,13 @@ view Rocks() {
       key (x, y) {
     <circle class="barnacle" cx={x} cy={y} r="4.5"/>
   }
+}
+
+view Ledge() {
+  <g id="ledge">
+    <path fill="#35556c" d="M60 112 H262 Q262 130 232 133 Q170 138 140 152 Q118 164 100 166 Z"/>
+    <rect fill="#7f9fae" x="56" y="104" width="210" height="14" rx="7"/>
+  </g>
 }
 
 view Kelp(x: Int, y: Int, scale: F64) {

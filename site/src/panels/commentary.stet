@@ -1,5 +1,6 @@
 // The words that go with the show.
 import ../game
+import ../rules/exchange { Exchange }
 import ../rules/outcomes { Outcome }
 import ../sound
 import ../stage/script { Act, Cue }
@@ -17,19 +18,39 @@ const field_notes = [
 
 fn caption(act: Act, outcome: Outcome) -> Text {
   find = outcome.before().shells[outcome.first.find]
-  first = outcome.moves().first()?.crab
+  first = outcome.first.moves.first()?.crab
   match (act, first) {
     (:sinking, _) => "The {words.sized(find)} sinks to the sand."
     (:inspecting, _) => "Everyone has a look, and an opinion."
     (:lining_up, _) => "They line up by size…"
-    (_, none) => "Nobody wants it."
     (:rushing, some(crab)) => "{crab.title} goes first!"
-    else => "The {outcome.after().shells[outcome.first.leftover].title()} drifts away."
+    _ if outcome.second is some(second) => spare_caption(act, outcome, second)
+    (_, none) => "Nobody wants it."
+    else => drifting(outcome)
   }
 }
 
+fn spare_caption(act: Act, outcome: Outcome, second: Exchange) -> Text {
+  spare = second.before.shells[second.find].title()
+  match (act, second.moves.first()?.crab) {
+    (:lowering_spare, _) if outcome.first.moves.is_empty() =>
+      "Nobody wants it, so down comes the spare {spare}."
+    (:lowering_spare, _) => "Down comes the spare {spare}."
+    (:rushing_again, some(crab)) => "{crab.title} takes the spare!"
+    (:cheering, none) => "Nobody wants the spare."
+    _ if second.leftover == second.find => "The {spare} goes back on the ledge."
+    else => drifting(outcome)
+  }
+}
+
+fn drifting(outcome: Outcome) -> Text {
+  leftovers = outcome.leftovers()
+  verb = if leftovers.size == 1 { "drifts" } else { "drift" }
+  "The {words.shell_names(outcome.after(), leftovers)} {verb} away."
+}
+
 pub view Commentary(outcome: Outcome, cue: Cue) {
-  live landed = cue.landings(outcome.moves().size)
+  live landed = cue.landings(outcome)
 
   task chime {
     restart on @landed

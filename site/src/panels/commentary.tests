@@ -85,3 +85,53 @@ test "the caption says so if nobody wants the find" {
   find = pool.add_shell(samples.shell(200))
   expect caption(:cheering, outcomes.run(pool, find, none, 1)) == "Nobody wants it."
 }
+
+// Each caption of a show, in turn.
+fn captions(outcome: Outcome) -> List<Text> {
+  var shown = List<Text>(), seconds = 0.0
+  while script.cue_at(seconds, outcome) is some(cue) {
+    if shown.last() != caption(cue.act, outcome) { shown.push(caption(cue.act, outcome)) }
+    seconds += 0.1
+  }
+
+  shown
+}
+
+test "the captions say so if nobody wants the find or the spare" {
+  var pool = samples.settled_pool()
+  (find, spare) =
+    (pool.add_shell(samples.shell(200)), pool.add_shell(samples.shell(2, species: :moon)))
+  expect captions(outcomes.run(pool, find, spare, 1))[3..] == [
+    "Nobody wants it, so down comes the spare Amber Moon Snail.",
+    "Nobody wants the spare.",
+    "The Amber Moon Snail goes back on the ledge.",
+  ]
+}
+
+test "a spare comes down after the first rush and starts its own, with no second inspection" {
+  set_time_limit(120s)
+  var season = samples.fourth_morning()
+  season.set_out(9)
+  season.choose(samples.named(season, "Rose Star Shell"))
+  expect captions(season.outcome() else panic("a find was chosen"))[1..] == [
+    "Everyone has a look, and an opinion.",
+    "They line up by size…",
+    "Barnaby goes first!",
+    "Down comes the spare Indigo Bubble.",
+    "Marge takes the spare!",
+    "The Rose Conch and Indigo Whelk drift away.",
+  ]
+
+  tab = helpers.open_at(season)
+  tab.set_frame_rate(10)
+  tab.click("Bring it home")
+  wait(10s)
+  expect text(tab, "#caption, #heirloom-9 .whereabouts")
+    == "Down comes the spare Indigo Bubble. | On the ledge"
+  expect text(tab, ".chain .pending") == "Marge | Otis | Fitz | Wren"
+  expect shell_drawn_on(tab, "Marge") == "Rose Turban"
+  wait(3500ms)
+  expect text(tab, ".chain .pending") == "" and shell_drawn_on(tab, "Marge") == "Indigo Bubble"
+  wait(3s)
+  expect text(tab, "#pearls, #heirloom-9 .whereabouts") == "49 pearls | Home to Marge"
+}

@@ -13,7 +13,11 @@ const middle_x = 455.0
 const line_width = 940.0
 const width_in_line = 114.0
 
-pub fn tableau_at(outcome: Outcome, cue: Cue) -> Tableau {
+// A spare lands behind the middle of the line, where every crab can hop to it.
+const spare_landing = Spot { x: 500.0, y: 262.0 }
+
+// The spares are those that were on the ledge when the find came home.
+pub fn tableau_at(outcome: Outcome, spares: [ShellId], cue: Cue) -> Tableau {
   pool = outcome.before()
   cast = [outcome.first.find] + pool.line_up().map(crab => pool.home_of(crab))
   line = line_spots(cast.map(id => room_in_line(pool, id)))
@@ -28,9 +32,13 @@ pub fn tableau_at(outcome: Outcome, cue: Cue) -> Tableau {
       leaving(start.toward(line[place], cue.line_progress()), outcome.after().resident(id), cue)
   }
 
+  for id in spares {
+    spots[id] = spare_spot(outcome, spares, id, line[0].scale, cue)
+  }
+
   Tableau {
     crabs: Crab.all.map(crab => pose_of(crab, outcome, spots, cue)),
-    shells: cast.map(id => poses.shell_pose(pool, id, spots[id])),
+    shells: (spares + cast).map(id => poses.shell_pose(pool, id, spots[id])),
   }
 }
 
@@ -70,11 +78,28 @@ fn leaving(spot: Spot, tenant: Crab?, cue: Cue) -> Spot {
   }
 }
 
+// The spare that's set out comes down after the first rush. It goes home with its new tenant, and
+// any spare that's empty ends up on the ledge.
+fn spare_spot(outcome: Outcome, spares: [ShellId], id: ShellId, zoom: F64, cue: Cue) -> Spot {
+  pool = outcome.after()
+  var spot = poses.ledge_spot(pool, spares, id)
+  if outcome.spare() == id {
+    spot = spot.toward(Spot { ..spare_landing, scale: zoom }, cue.progress(:lowering_spare))
+  }
+
+  goal = match pool.resident(id) {
+    some(crab) => poses.haunt_of(crab)
+    none => poses.ledge_spot(pool, spares.filter(spare => pool.is_vacant(spare)), id)
+  }
+
+  spot.toward(goal, cue.progress(:dispersing))
+}
+
 fn pose_of(crab: Crab, outcome: Outcome, spots: Map<ShellId, Spot>, cue: Cue) -> CrabPose {
   pool = outcome.before()
   var home = pool.home_of(crab)
   for i, move in outcome.moves() {
-    progress = cue.hop_progress(i)
+    progress = cue.hop_progress(outcome, i)
     if move.crab != crab or progress <= 0.0 { continue }
     if progress < 1.0 {
       spot = Spot {
@@ -96,7 +121,7 @@ fn pose_of(crab: Crab, outcome: Outcome, spots: Map<ShellId, Spot>, cue: Cue) ->
   match cue.act {
     :sinking | :inspecting => in_parade(pose, outcome, cue)
     :lining_up | :dispersing => CrabPose { ..pose, is_walking: true }
-    :rushing | :cheering if home != pool.home_of(crab) => {
+    :rushing | :lowering_spare | :rushing_again | :cheering if home != pool.home_of(crab) => {
       y = pose.spot.y - poses.head_height * pose.spot.scale
       CrabPose { ..pose, remark: Remark { text: "♥{pool.opinion(crab, home).hearts}", y } }
     }

@@ -21,28 +21,49 @@ test "the show runs from the old homes to the new, and no crab vanishes or jumps
   seed: Int,
   visit: summer.Visit,
 ) {
-  outcome = outcome_on(seed, visit)
-  var last = poses.at_rest(outcome.before()), seconds = 0.0
-  while script.cue_at(seconds, outcome.moves().size) is some(cue) {
-    tableau = tableau_at(outcome, cue)
+  expect_no_jumps(outcome_on(seed, visit), [], [])
+}
+
+test "nor does a crab or a spare when there are spares, and each of those ends up in its place" (
+  seed: Int,
+  days: [Day; 12],
+  visit: summer.Visit,
+) {
+  set_time_limit(120s)
+  var season = samples.planned_summer(seed, days, visit)
+  expect season.bring_home()
+  outcome = season.outcome() else panic("a find was chosen")
+  expect_no_jumps(outcome, season.spares, season.ledge)
+  watch(outcome, spares: season.spares)
+}
+
+fn expect_no_jumps(outcome: Outcome, spares: [ShellId], ledge: [ShellId]) {
+  var last = poses.at_rest(outcome.before(), spares: spares), seconds = 0.0
+  while script.cue_at(seconds, outcome) is some(cue) {
+    tableau = tableau_at(outcome, spares, cue)
     expect tableau.crabs.size == 9
     for i, pose in tableau.crabs {
       expect is_near(pose.spot, last.crabs[i].spot, 50.0)
       expect pose.is_bare or tableau.shells.any(shell => is_near(shell.spot, pose.spot, 0.1))
     }
 
+    for i, id in spares {
+      expect tableau.shells[i].id == id
+        and is_near(tableau.shells[i].spot, last.shells[i].spot, 50.0)
+    }
+
     last = tableau
     seconds += 0.02
   }
 
-  for home in poses.at_rest(outcome.after()).shells {
+  for home in poses.at_rest(outcome.after(), spares: ledge).shells {
     expect last.shells.any(shell => shell.id == home.id and is_near(shell.spot, home.spot, 1.0))
   }
 }
 
 test "the crabs stand by size when the rush begins" (seed: Int, visit: summer.Visit) {
   outcome = outcome_on(seed, visit)
-  line = tableau_at(outcome, Cue { act: :rushing, elapsed: 0.0, length: 1.0 }).crabs
+  line = tableau_at(outcome, [], Cue { act: :rushing, elapsed: 0.0, length: 1.0 }).crabs
     .sorted_by(pose => pose.spot.x)
   sizes = line.map(pose => outcome.before().size_of(pose.crab))
   expect sizes == sizes.sorted().reversed()
@@ -56,14 +77,16 @@ fn shell_under(pose: CrabPose, tableau: Tableau) -> ShellId? {
 }
 
 // Works out who lives where from the pictures alone, as someone who's watching would.
-fn watch(outcome: Outcome) {
+fn watch(outcome: Outcome, spares: [ShellId] = []) {
   var homes = copy outcome.before().homes, landings = List<(Crab, ShellId)>(), seconds = 0.0
-  while script.cue_at(seconds, outcome.moves().size) is some(cue) {
-    tableau = tableau_at(outcome, cue)
+  while script.cue_at(seconds, outcome) is some(cue) {
+    tableau = tableau_at(outcome, spares, cue)
     var occupied = Set<ShellId>()
     for pose in tableau.crabs {
       if pose.is_bare {
-        expect cue.act == :rushing and outcome.has_moved(pose.crab)
+        chain = if cue.act == :rushing_again { outcome.second } else { some(outcome.first) }
+        expect cue.act is :rushing | :rushing_again
+        expect chain?.moves.any(move => move.crab == pose.crab) == true
         continue
       }
 
@@ -75,7 +98,7 @@ fn watch(outcome: Outcome) {
       expect pose.fit == outcome.before().opinion(pose.crab, home).fit
     }
 
-    expect landings.size == cue.landings(outcome.moves().size)
+    expect landings.size == cue.landings(outcome)
     seconds += 0.02
   }
 
@@ -110,12 +133,40 @@ test "a crab that moves twice is seen to land in both shells" {
   watch(outcome)
 }
 
+test "the show keeps one crab to a shell through two chains, when they're all much of a size" (
+  lodgers: [Lodger; 9],
+  strays: [Lodger; 2],
+) {
+  var crowd = samples.crowded_pool(lodgers)
+  find = crowd.add_shell(samples.shell(strays[0].shell_size, species: strays[0].species))
+  spare = crowd.add_shell(samples.shell(strays[1].shell_size, species: strays[1].species))
+  watch(outcomes.run(crowd, find, spare, 1), spares: [spare])
+}
+
+test "a spare waits on the ledge until the first rush is over, and both leftovers float away" {
+  var season = samples.fourth_morning()
+  season.set_out(9)
+  season.choose(samples.named(season, "Rose Star Shell"))
+  outcome = season.outcome() else panic("a find was chosen")
+  ledge = poses.at_rest(season.morning, spares: season.spares).shells[..2]
+  end_of = [script.Act.rushing, :lowering_spare, :dispersing].map(
+    act => tableau_at(outcome, season.spares, Cue { act, elapsed: 9.0, length: 9.0 }).shells
+  )
+  expect end_of[0][..2] == ledge
+  expect end_of[1][0] == ledge[0] and is_near(end_of[1][1].spot, spare_landing, 0.1)
+  expect end_of[2]
+      .filter(shell => shell.spot.lift > shell.spot.y)
+      .map(shell => shell.shell.title())
+      .sorted()
+    == ["Indigo Whelk", "Rose Conch"]
+}
+
 test "every crab goes up to the find to inspect it" {
   outcome = outcome_on(7, 1)
   var visitors = Set<Crab>()
   for tenths in 0..40 {
     tableau =
-      tableau_at(outcome, Cue { act: :inspecting, elapsed: F64(tenths) / 10.0, length: 4.0 })
+      tableau_at(outcome, [], Cue { act: :inspecting, elapsed: F64(tenths) / 10.0, length: 4.0 })
     find = tableau.shells.first_where(shell => shell.id == outcome.first.find)
       else panic("it isn't drawn")
     for pose in tableau.crabs {
@@ -128,7 +179,7 @@ test "every crab goes up to the find to inspect it" {
 
 test "the leftover, and no other shell, floats out of the picture" (seed: Int) {
   outcome = outcome_on(seed, 1)
-  shells = tableau_at(outcome, Cue { act: :dispersing, elapsed: 1.0, length: 1.0 }).shells
+  shells = tableau_at(outcome, [], Cue { act: :dispersing, elapsed: 1.0, length: 1.0 }).shells
   expect shells.filter(shell => shell.spot.lift > shell.spot.y).map(shell => shell.id)
     == [outcome.first.leftover]
 }
@@ -175,11 +226,12 @@ fn bubble_of(pose: CrabPose) -> Area? {
 }
 
 fn expect_a_clear_view(outcome: Outcome) {
+  spares = [outcome.spare()].filter_map(spare => spare)
   var seconds = 0.0
-  while script.cue_at(seconds, outcome.moves().size) is some(cue) {
+  while script.cue_at(seconds, outcome) is some(cue) {
     seconds += 0.02
     if cue.act is not (:inspecting | :lining_up) { continue }
-    crabs = tableau_at(outcome, cue).crabs
+    crabs = tableau_at(outcome, spares, cue).crabs
     for pose in crabs {
       hiders = crabs.filter(other => part_of(other, whole_crab).overlaps(part_of(pose, face)))
       expect hiders.map(other => other.crab) == [pose.crab]

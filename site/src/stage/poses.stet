@@ -80,9 +80,17 @@ pub fn shell_pose(pool: Pool, id: ShellId, spot: Spot) -> ShellPose {
   ShellPose { id, shell: pool.shells[id], spot: spot.scaled(scale_for(pool.shells[id].size, pool)) }
 }
 
-pub fn at_rest(pool: Pool) -> Tableau {
+// The ledge is at the back of the pool, and even the largest shell has to fit in its place there.
+pub fn ledge_spot(pool: Pool, spares: [ShellId], id: ShellId) -> Spot {
+  place = spares.find(id) else panic("it isn't on the ledge")
+  scale = min(0.65, 0.85 / scale_for(pool.shells[id].size, pool))
+  Spot { x: 98.0 + 96.0 * F64(place), y: 111.0, scale }
+}
+
+pub fn at_rest(pool: Pool, spares: [ShellId] = []) -> Tableau {
   Tableau {
     crabs: Crab.all.map(crab => crab_pose(pool, crab, pool.home_of(crab), haunt_of(crab))),
-    shells: Crab.all.map(crab => shell_pose(pool, pool.home_of(crab), haunt_of(crab))),
+    shells: spares.map(id => shell_pose(pool, id, ledge_spot(pool, spares, id)))
+      + Crab.all.map(crab => shell_pose(pool, pool.home_of(crab), haunt_of(crab))),
   }
 }

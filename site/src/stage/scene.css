@@ -13,7 +13,8 @@ text { text-anchor: middle; font-weight: 700; }
   .remark { transform: scale(1.15); }
 }
 
-.hungry :is([data-crab], [data-shell]) { cursor: pointer; }
+.set-out { filter: drop-shadow(0 0 3px #fff) drop-shadow(0 0 9px #ffd24a); }
+.hungry :is([data-crab], [data-shell]:not(.on-ledge)) { cursor: pointer; }
 .hungry [data-crab]:hover .name { text-decoration: underline; }
 .gain { font-size: 20px; fill: #fff; stroke: #17606e; stroke-width: 4; paint-order: stroke; stroke-linejoin: round; }
 .morsel { fill: none; stroke: #ff8f6b; stroke-width: 7; stroke-linecap: round; }

@@ -36,6 +36,8 @@ view PlacedShell(pose: ShellPose) {
   <g
     role="presentation"
     data-shell={pose.shell.title()}
+    class.on-ledge={game.ledge.has(pose.id)}
+    class.set-out={not game.season.is_settled() and game.season.spare_out == pose.id}
     on.click={if game.family.resident(pose.id) is some(crab) { game.feed(crab) }}
     transform={on_sand(pose.spot)}
   >

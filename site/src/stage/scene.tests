@@ -1,5 +1,6 @@
 import test_tabs { BoundingBox, BrowserTab, becomes_true, css, open_tab, wait }
 import ../helpers { bring_home, text }
+import ../rules/samples
 
 with test_tabs
 
@@ -81,4 +82,23 @@ test "every face, name and bubble is in the clear, all through the inspection an
   // The whole show takes 13.54 seconds.
   wait(6600ms)
   expect text(tab, "#pearls") == "18 pearls"
+}
+
+test "the spares are drawn on the ledge, with the one that's set out marked" {
+  set_time_limit(120s)
+  tab = helpers.open_at(samples.third_morning())
+  ledge = tab.bounding_box(css("#ledge"))
+  for name in ["Amber Bubble", "Sky Moon Snail"] {
+    expect tab.bounding_box(css("[data-shell='{name}']")).overlaps(ledge)
+  }
+
+  expect tab.count(css("[data-shell]")) == 11 and tab.count(css(".set-out")) == 0
+  tab.click("Sky Moon Snail")
+  expect tab.attribute(css(".set-out"), "data-shell") == "Sky Moon Snail"
+  bring_home(tab, "Rose Wentletrap")
+  expect tab.attribute(css(".on-ledge"), "data-shell") == "Amber Bubble"
+  tab.click("Keep the Rose Conch")
+  tab.click("Let go of the Amber Bubble")
+  expect tab.attribute(css(".on-ledge"), "data-shell") == "Rose Conch"
+  expect tab.bounding_box(css(".on-ledge")).overlaps(tab.bounding_box(css("#ledge")))
 }

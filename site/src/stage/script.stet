@@ -1,6 +1,15 @@
 // The timing of the show that replays an exchange. All times are in seconds.
+import ../rules/outcomes { Outcome }
 
-pub type Act = sinking | inspecting | lining_up | rushing | cheering | dispersing
+pub type Act =
+  | sinking
+  | inspecting
+  | lining_up
+  | rushing
+  | lowering_spare
+  | rushing_again
+  | cheering
+  | dispersing
 
 // A moment in the show. `elapsed` and `length` are those of the act.
 pub data Cue { act: Act, elapsed: F64, length: F64 }
@@ -15,21 +24,30 @@ const first_look = 0.4
 const look_gap = 0.35
 const look_length = 0.14
 
-table length_of(act: Act, moves: Size) -> F64 {
-  :sinking    | _ => 1.3
-  :inspecting | _ => 4.5
-  :lining_up  | _ => 1.4
-  :rushing    | 0 => 0.0
-  :rushing    | _ => hop_gap * F64(moves) + hop_length
-  :cheering   | _ => 1.3
-  :dispersing | _ => 1.2
+const inspection_length = 4.5
+
+fn length_of(act: Act, outcome: Outcome) -> F64 {
+  match act {
+    :sinking => 1.3
+    :inspecting => inspection_length
+    :lining_up => 1.4
+    :rushing => rush_length(outcome.first.moves.size)
+    :lowering_spare => if outcome.second is none { 0.0 } else { 1.6 }
+    :rushing_again => rush_length(outcome.second?.moves.size else 0)
+    :cheering => 1.3
+    :dispersing => 1.2
+  }
+}
+
+fn rush_length(moves: Size) -> F64 {
+  if moves == 0 { 0.0 } else { hop_gap * F64(moves) + hop_length }
 }
 
 // Returns none once the show is over.
-pub fn cue_at(seconds: F64, moves: Size) -> Cue? {
+pub fn cue_at(seconds: F64, outcome: Outcome) -> Cue? {
   var elapsed = seconds
   for act in Act.all {
-    length = length_of(act, moves)
+    length = length_of(act, outcome)
     if elapsed < length { return Cue { act, elapsed, length } }
     elapsed -= length
   }
@@ -58,19 +76,23 @@ pub fn Cue.time_from_look(self, turn: Size) -> F64 {
   now = match @act {
     :sinking => @elapsed - @length
     :inspecting => @elapsed
-    else => length_of(:inspecting, 0)
+    else => inspection_length
   }
 
   start = first_look + look_gap * F64(turn)
   now - now.clamp(start, start + look_length)
 }
 
-pub fn Cue.hop_progress(self, move: Int) -> F64 {
-  @part_done(:rushing, hop_gap * F64(move), hop_length)
+// The moves are counted through both chains, and each chain has a rush of its own.
+pub fn Cue.hop_progress(self, outcome: Outcome, move: Int) -> F64 {
+  in_first = outcome.first.moves.size
+  if move < in_first { return @part_done(:rushing, hop_gap * F64(move), hop_length) }
+  @part_done(:rushing_again, hop_gap * F64(move - in_first), hop_length)
 }
 
-pub fn Cue.landings(self, moves: Size) -> Size {
+pub fn Cue.landings(self, outcome: Outcome) -> Size {
+  moves = outcome.moves().size
   var landed: Size = 0
-  while landed < moves and @hop_progress(landed) >= 1.0 { landed += 1 }
+  while landed < moves and @hop_progress(outcome, landed) >= 1.0 { landed += 1 }
   landed
 }
