@@ -6,6 +6,7 @@
   --font-heading: "Iowan Old Style", "Palatino Linotype", Palatino, Georgia, serif;
   --radius: 0.7rem;
   --wide-link: clamp(3.3rem, 5.6vw, 5rem);
+  --tally-height: 2.25rem;
   --paper: #fbf4e4;
   --panel: #fffdf7;
   --rule: #e6dac0;
@@ -44,3 +45,9 @@ button.primary { min-height: 2.75rem; padding-inline: 1.25rem; font-size: 1rem; 
 [role="tab"] { font: 700 1.15rem var(--font-heading); }
 [role="tabpanel"] { padding-top: 0.75rem; }
 tr { --row-background: var(--panel); }
+
+/* The forecast's bar has the foot of a narrow window, so the focus and the toasts keep above it. */
+@media (width < 64rem) {
+  html:has(#tally) { scroll-padding-bottom: calc(var(--tally-height) + 0.5rem); }
+  html:has(#tally) .toasts { --toasts-inset: auto 1rem calc(var(--tally-height) + 0.5rem) auto; }
+}

@@ -1,5 +1,6 @@
 import test_tabs { css, open_tab, role, wait }
 import ./helpers { bring_home, text }
+import ./rules/samples
 
 with test_tabs
 
@@ -61,6 +62,45 @@ test "on a phone the page fits, the forecast shows while feeding, and the show i
   tab.click("Bring it home")
   wait(500ms)
   expect -1.0 <= tab.bounding_box(css("#scene")).y < 500.0
+}
+
+test "on a phone the forecast has a bar at the window's foot, which covers nothing that Tab reaches" {
+  set_time_limit(5m)
+  tab = helpers.open_at(samples.fourth_morning())
+  tab.resize(390, 600)
+  tab.set_frame_rate(10)
+  for step in ["Rose Star Shell", "Indigo Bubble"] { tab.click(step) }
+  expect text(tab, "#tally") == "Forecast: 17 of 18 possible pearls"
+  for _ in 0..28 {
+    tab.press("tab")
+    bar = tab.bounding_box(css("#tally"))
+    expect bar.x == 0.0 and bar.width == tab.bounding_box(css("html")).width
+    expect bar.y + bar.height == 600.0
+    expect not tab.bounding_box(css(":focus")).overlaps(bar)
+  }
+
+  // The end of the page can be scrolled clear of it too.
+  tab.scroll_by(css("html"), 0.0, 9000.0)
+  wait(500ms)
+  notebook = tab.bounding_box(css("#notebook"))
+  expect notebook.y + notebook.height <= tab.bounding_box(css("#tally")).y
+}
+
+test "the ledge's controls fit a phone" {
+  set_time_limit(120s)
+  tab = helpers.open_at(samples.fourth_morning())
+  tab.resize(390, 800)
+  for step in [
+    "Rose Star Shell",
+    "Indigo Bubble",
+    "Bring it home",
+    "Skip",
+    "Keep the Rose Conch",
+    "Logbook",
+  ] {
+    tab.click(step)
+    expect not tab.overflows_horizontally(css("html"))
+  }
 }
 
 test "a double click on Bring it home neither skips the show nor pays twice" {

@@ -38,7 +38,7 @@ li {
 .fed { background: var(--coral); color: white; opacity: 1; }
 .undo { grid-area: undo; justify-content: center; min-height: 0; margin-top: -0.5rem; padding-top: 0.5rem; font-size: 0.74rem; line-height: 1.2; text-align: center; }
 
-#tally { position: sticky; bottom: 0.5rem; align-self: center; margin-bottom: 0.5rem; padding: 0.3rem 0.8rem; border-radius: 1rem; background: var(--ink); color: white; font-size: 0.8rem; pointer-events: none; }
+#tally { position: fixed; inset: auto 0 0; z-index: 2; display: grid; place-content: center; height: var(--tally-height); background: var(--ink); color: white; font-size: 0.9rem; }
 
 @media (width >= 64rem) {
   #tally { display: none; }
