@@ -103,12 +103,38 @@ test "the ledge's controls fit a phone" {
   }
 }
 
+test "on a laptop, feeding moves no row, and the first result keeps the pool in view" {
+  set_time_limit(120s)
+  tab = helpers.open_at(samples.fourth_morning())
+  tab.resize(1366, 768)
+  rows = tab.bounding_box(css(".family ol")).height
+  for step in ["Rose Star Shell", "Indigo Bubble", "Feed Otis"] { tab.click(step) }
+  expect tab.bounding_box(css(".family ol")).height == rows
+
+  for step in ["Replay the first summer", "Start over"] { tab.click(step) }
+  bring_home(tab, "Indigo Bubble")
+  expect tab.is_focused("Let the tide turn") and tab.bounding_box(css("#scene")).y >= 0.0
+}
+
 test "a double click on Bring it home neither skips the show nor pays twice" {
   tab = open_tab("/")
   tab.click("Sky Miter")
   tab.double_click("Bring it home")
   tab.click("Skip")
   expect text(tab, "#visit, #pearls") == "Visit 1 of 12 | 13 pearls"
+}
+
+test "nor does it keep a shell or turn the tide, for someone who gets no show" {
+  set_time_limit(120s)
+  tab = open_tab("/")
+  tab.resize(1366, 768)
+  tab.set_reduced_motion(true)
+  tab.click("Indigo Bubble")
+  pressed = tab.bounding_box("Bring it home")
+  tab.click("Bring it home")
+  for button in ["Let the tide turn", "Keep the Amber Bubble"] {
+    expect not tab.bounding_box(button).overlaps(pressed)
+  }
 }
 
 test "whatever a tooltip tells the mouse, Tab can find out too" {

@@ -6,5 +6,6 @@ svg { width: 100%; }
 
 .chains { display: flex; flex-wrap: wrap; gap: 0.5rem 1.25rem; }
 .chains > div { display: grid; align-content: start; gap: 0.3rem; }
+.chains:has(#second-chain) { --link-width: 3rem; }
 .heading { font-size: 0.85rem; }
 #leftover, #second-leftover { color: var(--faded); }

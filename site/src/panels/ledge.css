@@ -1,6 +1,7 @@
 .keeping, .setting-out { display: grid; gap: 0.4rem; }
 .muted, small { color: var(--faded); }
-ul { display: grid; grid-template-columns: repeat(auto-fill, minmax(min(19rem, 100%), 1fr)); gap: 0.5rem; margin: 0; padding: 0; }
+.keeping { flex: 100 1 20rem; }
+ul { display: grid; gap: 0.4rem; max-width: 22rem; margin: 0; padding: 0; }
 
 .spare {
   display: flex;
@@ -19,10 +20,11 @@ ul { display: grid; grid-template-columns: repeat(auto-fill, minmax(min(19rem, 1
 .particulars, .particulars > span { display: grid; }
 small, em { font-size: 0.76rem; }
 em { color: var(--coral); }
+.fate button { border: 1px solid var(--sea); background: white; color: var(--sea); }
 .fate { display: grid; flex: none; gap: 0.1rem; width: 5rem; margin-inline-start: auto; text-align: center; }
 
 .options { display: flex; flex-wrap: wrap; gap: 0.5rem; }
-label.spare { position: relative; flex: 1 1 14rem; min-height: 2.75rem; padding-inline-start: 1.4rem; border: 2px solid transparent; background: #f7ebcf; font-weight: 400; }
+label.spare { position: relative; flex: 1 1 16rem; min-height: 2.75rem; padding-inline-start: 1.4rem; border: 2px solid transparent; background: #f7ebcf; font-weight: 400; }
 label.spare:first-child { flex: 0 0 auto; padding-inline-end: 1rem; }
 label.spare:hover { border-color: #d9c391; }
 label.spare:has(:checked) { border-color: var(--sea); background: var(--shallows); }

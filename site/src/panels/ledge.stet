@@ -45,7 +45,7 @@ pub view Keeping() {
     <p>
       <strong id="ledge-title">"The ledge "</strong>
       <span id="places" class="muted">
-        "has {game.season.ledge.size} of {ledge_places} places filled. Keep a shell to set out on a later visit."
+        "has {game.season.ledge.size} of {ledge_places} places filled. A spare can start a second chain later."
       </span>
     </p>
     <ul>

@@ -21,15 +21,17 @@ pub view Result(outcome: Outcome, entry: Entry) {
       if words.heritage(outcome) is some(news) { <p id="heritage">{news}</p> }
     </div>
     if game.season.is_keeping_time() {
-      <Keeping/>
-      <button
-        class="primary"
-        autofocus
-        aria-describedby="result-title earned aftermath"
-        on.click={game.turn_tide()}
-      >
-        "Let the tide turn"
-      </button>
+      <footer>
+        <Keeping/>
+        <button
+          class="primary"
+          autofocus
+          aria-describedby="result-title earned aftermath"
+          on.click={game.turn_tide()}
+        >
+          "Let the tide turn"
+        </button>
+      </footer>
     }
   </section>
 }
