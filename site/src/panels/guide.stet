@@ -34,6 +34,18 @@ pub view Guide(on.close) {
         "You earn a pearl for each crab that moves, and one for each that ends up with room. Then the tide turns, and everyone grows 2 or 3 mm, or 1 mm if they're bursting."
       </li>
     </ol>
+    <h3>"The ledge"</h3>
+    <p>"The ledge has room for two empty shells, called spares. It's bare when a summer starts."</p>
+    <ol id="ledge-rules">
+      <li>
+        <strong>"Keep a leftover. "</strong>
+        "Once the find is home, you can keep any shell that was left over, or let a spare go. You can change your mind until the tide turns and takes the rest."
+      </li>
+      <li>
+        <strong>"Set out a spare. "</strong>
+        "On a later visit, set out one spare along with your find. When the find's chain ends, the spare starts a second. If it ends up empty, it goes back on the ledge. A crab that moves in both chains earns one pearl for moving."
+      </li>
+    </ol>
     <h3>"Ranks"</h3>
     <p>"After twelve visits, the crabs name you by your pearls."</p>
     <ul class="ranks">

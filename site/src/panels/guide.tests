@@ -17,3 +17,9 @@ test "the guide lists the pearls that each rank takes" with test_tabs {
   expect text(tab, ".ranks small")
     == "0 pearls or more | 130 pearls or more | 160 pearls or more | 180 pearls or more"
 }
+
+test "the guide explains the ledge" with test_tabs {
+  tab = open_tab("/")
+  tab.click("How to play")
+  expect text(tab, "#ledge-rules strong") == "Keep a leftover. | Set out a spare."
+}
