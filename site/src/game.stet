@@ -21,7 +21,10 @@ pub live season = @save.value
 pub live is_save_unreadable = @save.is_unreadable
 
 pub live outcome = @season.outcome()
-pub live best = @season.best()
+
+// The search tries up to 2,640 plans. This is the same all day, so no pick or snack repeats it.
+live dawn = @season.at_dawn()
+pub live best = @dawn.best()
 
 // A visit is settled before its show begins, so cutting the show short can't strand a crab.
 var show_seconds = 0.0
@@ -68,7 +71,9 @@ pub fn bring_home() {
 }
 
 pub fn keep(shell: ShellId) {
-  if not play(:keep(shell)) { toasts.show("The ledge is full. It holds two shells, so let one go first.") }
+  if not play(:keep(shell)) {
+    toasts.show("The ledge is full. It holds two shells, so let one go first.")
+  }
 }
 
 pub fn let_go(shell: ShellId) { play(:let_go(shell)) }

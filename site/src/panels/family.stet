@@ -9,7 +9,11 @@ import ../rules/pool { ShellId }
 import ../words
 
 pub view Family() {
-  <section class="panel family" class.compact={not game.season.spares.is_empty()} aria-labelledby="family-title">
+  <section
+    class="panel family"
+    class.compact={not game.season.spares.is_empty()}
+    aria-labelledby="family-title"
+  >
     <header>
       <h2 id="family-title">"The family"</h2>
       if not game.season.is_settled() { <SnackTin left={game.season.snacks_left()}/> }

@@ -244,6 +244,18 @@ pub fn Summer.unkept(self) -> List<ShellId> { @keepable().filter(shell => not @l
 // Shells can be kept or let go once the find is home, if there's a visit still to come.
 pub fn Summer.is_keeping_time(self) -> Bool { @is_settled() and not @is_over() }
 
+// The summer as it was this morning, before any of today's steps.
+pub fn Summer.at_dawn(self) -> Summer {
+  Summer {
+    ..self,
+    snacks: [],
+    choice: none,
+    spare_out: none,
+    ledge: @spares,
+    log: @log[..@visit - 1],
+  }
+}
+
 pub fn Summer.best(self) -> Best {
   plans.best(@morning, @finds, @spares) else panic("there's always a find on the beach")
 }

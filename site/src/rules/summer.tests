@@ -248,3 +248,11 @@ test "a summer with spares reads back at every point, and no visit beats its bes
     expect from_save(json.encode(summer)) == summer
   }
 }
+
+test "nothing that's done today changes the summer at dawn, from which the best plan is found" {
+  var summer = fourth_morning()
+  for step in [Step.feed(:pip), :set_out(9), :choose(19), :bring_home, :let_go(2), :keep(7)] {
+    before = copy summer
+    expect summer.play(step) and summer != before and summer.at_dawn() == fourth_morning()
+  }
+}
