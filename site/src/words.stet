@@ -1,9 +1,9 @@
 // The sentences that the page makes from the state of the pool.
 import ./rules/crabs { Crab, Feature }
-import ./rules/outcomes { Outcome }
 import ./rules/exchange { Exchange }
 import ./rules/heirlooms { Tenancy }
 import ./rules/opinions { Opinion }
+import ./rules/outcomes { Outcome }
 import ./rules/pool { Pool, ShellId }
 import ./rules/shells { Shell, Species }
 import ./rules/staying { Reason }

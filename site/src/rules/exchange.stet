@@ -14,6 +14,13 @@ pub type Exchange {
 }
   claim @after.shells == @before.shells and @after.sizes == @before.sizes
   claim @before.is_vacant(@find) and @after.is_vacant(@leftover)
+  // The find is lived in unless it's the leftover, and any other empty shell is left alone.
+  claim @after.is_vacant(@find) == (@leftover == @find)
+  claim every shell in 0..@before.shells.size {
+    if @before.is_vacant(shell) and shell != @find {
+      @after.is_vacant(shell) and shell != @leftover
+    }
+  }
   claim every move in @moves {
     move.from < @before.shells.size and move.to < @before.shells.size
   }
@@ -77,6 +84,11 @@ pub fn run(pool: Pool, find: ShellId, visit: Size) -> Exchange {
     invariant every crab: Crab { after.home_of(crab) == home_after(pool, moves, crab) }
     invariant every i in 0..moves.size { is_fair(pool, moves[..i], moves[i]) }
     invariant after.stays == pool.stays + moves.map(made => stay_after(made, visit))
+    invariant after.is_vacant(find) == (vacancy == find)
+    invariant every shell in 0..pool.shells.size {
+      if pool.is_vacant(shell) and shell != find { after.is_vacant(shell) and shell != vacancy }
+    }
+
     invariant every made in moves {
       every rival: Crab {
         if pool.outranks(rival, made.crab) { not after.wants(rival, made.to) }
@@ -105,4 +117,11 @@ spec fn hearts_to_gain(pool: Pool, crab: Crab) -> Int {
 
 pub spec fn stay_after(move: Move, visit: Size) -> Stay {
   Stay { crab: move.crab, shell: move.to, visit }
+}
+
+pub fn Exchange.has_moved(self, crab: Crab) -> Bool {
+  // No crab moves and then ends up where it began.
+  claim result == @moves.any(move => move.crab == crab)
+
+  @after.home_of(crab) != @before.home_of(crab)
 }

@@ -56,9 +56,59 @@ pub fn Outcome.leftovers(self) -> List<ShellId> {
   }
 }
 
-pub fn Outcome.has_moved(self, crab: Crab) -> Bool {
-  // No crab moves and then ends up where it began.
-  claim result == @moves().any(move => move.crab == crab)
+// What each chain promises is still true when both are over.
+pub proof fn holds_through_both(outcome: Outcome, crab: Crab) {
+  spec before = outcome.before()
+  spec after = outcome.after()
 
-  @after().home_of(crab) != @before().home_of(crab)
+  // Nobody ends up worse off than if the find and the spare had stayed where they were.
+  claim after.home_of(crab) == before.home_of(crab) or before.wants(crab, after.home_of(crab))
+
+  // No crab is left wishing for a shell that a smaller crab took.
+  claim every move in outcome.moves() {
+    if before.outranks(crab, move.crab) { not after.wants(crab, move.to) }
+  }
+
+  // The leftovers are empty, and nobody wants one.
+  claim every shell in outcome.leftovers() {
+    after.is_vacant(shell) and not after.wants(crab, shell)
+  }
+
+  // The spare ends up empty if, and only if, there's no second leftover.
+  claim if outcome.spare() is some(spare) {
+    after.is_vacant(spare) == (outcome.leftovers().size == 1)
+  }
+}
+
+pub fn Outcome.has_moved(self, crab: Crab) -> Bool {
+  claim result == is_a_mover(self, crab)
+
+  // No crab moves and then ends up where it began, even by way of both chains.
+  claim result == (@after().home_of(crab) != @before().home_of(crab))
+
+  @first.has_moved(crab) or (@second is some(second) and second.has_moved(crab))
+}
+
+pub spec fn is_a_mover(outcome: Outcome, crab: Crab) -> Bool {
+  outcome.first.moves.any(move => move.crab == crab)
+    or (outcome.second is some(second) and second.moves.any(move => move.crab == crab))
+}
+
+// A crab that stayed put and wants a shell lost it to one that's ahead in the line.
+pub proof fn lost_fairly(outcome: Outcome, crab: Crab, move: Move) {
+  require outcome.first.moves.has(move)
+    or (outcome.second is some(second) and second.moves.has(move))
+  claim if not outcome.has_moved(crab) and outcome.before().wants(crab, move.to) {
+    outcome.before().outranks(move.crab, crab)
+  }
+
+  if not outcome.has_moved(crab) and outcome.before().wants(crab, move.to) {
+    prove move.crab != crab and outcome.first.after.wants(crab, move.to)
+    if outcome.second is some(second) and second.moves.has(move) {
+      prove second.after.wants(crab, move.to)
+      prove not second.before.outranks(crab, move.crab)
+    } else {
+      prove not outcome.first.before.outranks(crab, move.crab)
+    }
+  }
 }

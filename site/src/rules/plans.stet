@@ -15,9 +15,13 @@ pub fn Score.pearls(self) -> Int { @moved + @comfy }
 
 pub fn score_of(outcome: Outcome) -> Score {
   // A crab that moves twice counts once, and room is counted after both chains.
-  claim result.moved == Crab.all.count(crab => outcome.moves().any(move => move.crab == crab))
+  claim result.moved == Crab.all.count(crab => outcomes.is_a_mover(outcome, crab))
   claim result.comfy == Crab.all.count(crab => has_room(outcome.after(), crab))
   claim result.moved <= result.comfy <= 9
+
+  prove every crab: Crab {
+    if outcome.has_moved(crab) { has_room(outcome.after(), crab) }
+  }
 
   Score {
     moved: Crab.all.count(crab => outcome.has_moved(crab)),

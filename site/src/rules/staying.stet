@@ -19,6 +19,7 @@ pub fn reason(outcome: Outcome, crab: Crab, snacks_needed: Size?) -> Reason {
 
   pool = outcome.before()
   if outcome.moves().last_where(move => pool.wants(crab, move.to)) is some(lost) {
+    proof outcomes.lost_fairly(outcome, crab, lost)
     return :beaten_by(lost.crab)
   }
 

@@ -3,12 +3,12 @@
 import json { Json }
 import random
 import ./crabs { Crab }
-import ./outcomes { Outcome }
+import ./exchange
 import ./nature
+import ./outcomes { Outcome }
 import ./plans { Best, Plan, Score, snacks_per_visit }
 import ./pool { Pool, ShellId }
 import ./staying { Reason }
-import ./exchange
 
 pub const visits_per_summer = 12
 pub const ledge_places = 2
@@ -117,7 +117,8 @@ fn Summer.pearls_add_up(self) -> Bool {
 }
 
 pub fn Summer.new(seed: Int) -> Summer {
-  claim is_plausible(result) and result.ledge.is_empty()
+  claim is_plausible(result)
+  claim result.ledge.is_empty() and has_sound_ledge(result)
 
   var morning = nature.first_pool(), rng = random.stream(seed, 1)
   finds = nature.wash_up(edit morning, edit rng)
@@ -235,6 +236,18 @@ pub fn Summer.keepable(self) -> List<ShellId> {
     outcome.leftovers() + @spares.filter(spare => outcome.after().is_vacant(spare))
   } else {
     @spares
+  }
+}
+
+// Every summer that's started, read or played has a sound ledge, and this is what that comes to.
+pub proof fn spares_are_free(summer: Summer) {
+  spec ledge = summer.ledge
+  claim ledge.size <= 2 and every i in 0..ledge.size { not ledge[..i].has(ledge[i]) }
+  claim if has_sound_ledge(summer) and summer.pool() returns pool {
+    every spare in ledge {
+      is_home_from_beach = summer.is_settled() and summer.choice == spare
+      not pool.homes.has(spare) and (is_home_from_beach or not summer.finds.has(spare))
+    }
   }
 }
 
