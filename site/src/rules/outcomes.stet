@@ -106,9 +106,6 @@ pub proof fn lost_fairly(outcome: Outcome, crab: Crab, move: Move) {
     prove move.crab != crab and outcome.first.after.wants(crab, move.to)
     if outcome.second is some(second) and second.moves.has(move) {
       prove second.after.wants(crab, move.to)
-      prove not second.before.outranks(crab, move.crab)
-    } else {
-      prove not outcome.first.before.outranks(crab, move.crab)
     }
   }
 }

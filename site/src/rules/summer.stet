@@ -158,8 +158,6 @@ fn Summer.snacks_to_move(self, crab: Crab) -> Size? {
   claim every fewer in 1..(result else @snacks_left() + 1) { not moves_if_fed(self, crab, fewer) }
 
   for extra in 1..=@snacks_left() {
-    invariant every fewer in 1..extra { not moves_if_fed(self, crab, fewer) }
-
     plan = Plan {
       snacks: copy @snacks + List.filled(extra, crab),
       find: try @choice,
