@@ -223,6 +223,15 @@ pub fn Summer.pool(self) -> Pool {
 // The shells that may be on the ledge now. Once the find is home, those are the leftovers and the
 // spares that are still empty.
 pub fn Summer.keepable(self) -> List<ShellId> {
+  claim if @is_settled() and @outcome() returns some(outcome) {
+    every shell: ShellId {
+      result.has(shell)
+        == (shell == outcome.first.leftover
+          or shell == outcome.second?.leftover
+          or (@spares.has(shell) and outcome.after().is_vacant(shell)))
+    }
+  }
+
   // None of them is a crab's home, or a find that's on the beach.
   claim if @pool() returns pool {
     every shell in result {
@@ -454,6 +463,7 @@ pub fn Summer.turn_tide(edit self) -> Bool {
     morning.stays[i].visit == if i < @morning.stays.size { @morning.stays[i].visit } else { @visit }
   }
 
+  prove every spare in @ledge { morning.is_vacant(spare) }
   spurts = nature.grow_family(edit morning, edit rng)
   spares = copy @ledge
   finds = nature.wash_up(edit morning, edit rng, spares: spares)
