@@ -111,12 +111,18 @@ test "a save with a giant crab or spare shells is refused at once, and not a vis
 }
 
 // Feeds and picks by a fixed pattern, and notes each visit's finds, movers and pearls.
-fn diary(seed: Int) -> Text {
+fn diary(seed: Int, uses_ledge: Bool = false) -> Text {
   var summer = Summer(seed), lines = List<Text>()
   for visit in 1..=12 {
     for snack in 0..visit % 4 { summer.feed(Crab.all[(seed + visit * snack) % 9]) }
     summer.choose(summer.finds[(seed + visit) % summer.finds.size])
+    summer.set_out(summer.spares.get(visit % 3))
     expect summer.bring_home()
+    if uses_ledge {
+      if summer.ledge.get(visit % 4) is some(spare) { summer.let_go(spare) }
+      _ = summer.keep(summer.keepable()[0])
+    }
+
     pool = summer.pool()
     finds = summer.finds.map(find => "{pool.shells[find].size} {pool.shells[find].title()}")
     moves = pool.stays[summer.morning.stays.size..].map(stay => "{stay.crab.name}>{stay.shell}")
@@ -132,7 +138,21 @@ fn diary(seed: Int) -> Text {
 const old_diaries: [u8] = embed "golden/before_the_ledge.txt"
 
 test "a player who keeps nothing gets the finds, moves and pearls of a pool with no ledge" {
-  expect [7, 1, 2, 3, 4].map(diary).join("\n") == old_diaries.utf8_lossy().trim()
+  expect [7, 1, 2, 3, 4].map(seed => diary(seed)).join("\n") == old_diaries.utf8_lossy().trim()
+}
+
+// The rules wrote these before a shell could be asked for. The save is from the morning of visit 4.
+const unasked_diaries: [u8] = embed "golden/before_requests.txt"
+const unasked_save: [u8] = embed "golden/before_requests.json"
+
+test "a player who uses the ledge and asks for nothing gets the same finds, moves and pearls as ever" {
+  set_time_limit(120s)
+  diaries = [7, 1, 2, 3, 4].map(seed => diary(seed, uses_ledge: true))
+  expect diaries.join("\n") == unasked_diaries.utf8_lossy().trim()
+}
+
+test "a save from before requests is read as the same summer" {
+  expect from_save(unasked_save.utf8_lossy()) == fourth_morning()
 }
 
 fn titles(summer: Summer, shells: [ShellId]) -> Text {
