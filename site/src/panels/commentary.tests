@@ -24,7 +24,7 @@ test "the crabs inspect the find, line up and hop, and only then are the pearls 
   expect text(tab, "#pearls, #caption, .chain li:not(.pending)") == "0 pearls | Marge goes first!"
   expect text(tab, "#heirloom-2 .whereabouts") == "Home to Marge"
   wait(3s)
-  expect text(tab, "#caption") == "The Amber Bubble drifts away."
+  expect text(tab, "#caption") == "The Amber Bubble is left over."
   expect text(tab, ".remark") == "♥10 | ♥10 | ♥10 | ♥4 | ♥7 | ♥10"
   expect tab.count(css(".chain li:not(.pending)")) == 6
   wait(3s)
@@ -97,6 +97,17 @@ fn captions(outcome: Outcome) -> List<Text> {
   shown
 }
 
+test "the show ends by saying which shell is left over" {
+  tab = start_show("Indigo Bubble")
+  var last = ""
+  while tab.is_visible("Skip") {
+    last = text(tab, "#caption")
+    wait(500ms)
+  }
+
+  expect last == "The Amber Bubble is left over."
+}
+
 test "the captions say so if nobody wants the find or the spare" {
   var pool = samples.settled_pool()
   (find, spare) =
@@ -119,7 +130,7 @@ test "a spare comes down after the first rush and starts its own, with no second
     "Barnaby goes first!",
     "Down comes the spare Indigo Bubble.",
     "Marge takes the spare!",
-    "The Rose Conch and Indigo Whelk drift away.",
+    "The Rose Conch and Indigo Whelk are left over.",
   ]
 
   tab = helpers.open_at(season)
