@@ -40,7 +40,12 @@ fn new_shell(pool: Pool, crab: Crab, edit rng: Rng) -> Shell {
 
 // Adds three shells to the pool. One is sized for the largest crab, one for the second or third,
 // and one for any of the first five.
-pub fn wash_up(edit pool: Pool, edit rng: Rng, spares: [ShellId] = []) -> List<ShellId> {
+pub fn wash_up(
+  edit pool: Pool,
+  edit rng: Rng,
+  spares: [ShellId] = [],
+  request: ShellId? = none,
+) -> List<ShellId> {
   claim pool.homes == old pool.homes and pool.stays == old pool.stays
   claim 3 <= result.size <= 4 and every find in result { pool.is_vacant(find) }
 
@@ -54,7 +59,7 @@ pub fn wash_up(edit pool: Pool, edit rng: Rng, spares: [ShellId] = []) -> List<S
   }
 
   line = pool.line_up()
-  old_friend = returning_shell(pool, spares)
+  old_friend = returning_shell(pool, spares, request)
   var finds = List<ShellId>()
   for place in [0, rng.between(1, 2), rng.between(0, 4)] {
     finds.push(pool.add_shell(new_shell(pool, line[place], edit rng)))
@@ -64,15 +69,16 @@ pub fn wash_up(edit pool: Pool, edit rng: Rng, spares: [ShellId] = []) -> List<S
   finds
 }
 
-// The tide brings back the family's most lived-in castoff, if it's one that somebody wants. It
-// can't reach the ledge.
-fn returning_shell(pool: Pool, spares: [ShellId]) -> ShellId? {
+// Of the castoffs that somebody wants, the tide brings back the one that was asked for, or else the
+// most lived-in. It can't reach the ledge.
+fn returning_shell(pool: Pool, spares: [ShellId], request: ShellId?) -> ShellId? {
   claim if result is some(shell) { is_wanted_castoff(pool, shell) and not spares.has(shell) }
 
   castoffs = pool.stays
     .map(stay => stay.shell)
     .filter(shell => pool.is_vacant(shell) and not spares.has(shell))
   wanted = castoffs.filter(shell => Crab.all.any(crab => pool.wants(crab, shell)))
+  if request is some(shell) and wanted.has(shell) { return shell }
   wanted.max_by(shell => pool.tenants(shell).size)
 }
 

@@ -39,7 +39,7 @@ pub fn crowded_pool(lodgers: [Lodger; 9]) -> Pool {
   Pool(sizes, homes)
 }
 
-pub data Day { snacks: [Crab?; 3], pick: u8, spare: u8 = 0, keeps: [Bool; 4] = [false; 4] }
+pub data Day { snacks: [Crab?; 3], pick: u8, spare: u8 = 0, keeps: [Bool; 4] = [false; 4], request: u8? = none }
 
 // A summer that's been played up to this visit, whose snacks, find and spare are chosen but not yet
 // home.
@@ -54,6 +54,7 @@ pub fn planned_summer(seed: Int, days: [Day; 12], visit: Visit) -> Summer {
       _ = season.turn_tide()
     }
 
+    season.ask_for(day.request.map(pick => pick % season.morning.shells.size))
     season.set_out(season.spares.get(day.spare % 3))
     for crab in day.snacks.filter_map(snack => snack) { season.feed(crab) }
     season.choose(season.finds[day.pick % season.finds.size])
@@ -78,6 +79,14 @@ pub fn after_visits(visits: [(Str, Str?)]) -> Summer {
     expect season.turn_tide()
   }
 
+  season
+}
+
+// The evening of visit 3, with nothing kept. The Indigo Bubble has just been left over.
+pub fn third_evening() -> Summer {
+  var season = after_visits([("Indigo Bubble", none), ("Rose Turban", none)])
+  season.choose(named(season, "Rose Wentletrap"))
+  expect season.bring_home()
   season
 }
 

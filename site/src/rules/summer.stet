@@ -34,6 +34,8 @@ pub type Summer {
   pub readonly spares: List<ShellId> = [],
   pub readonly ledge: List<ShellId> = [],
   pub readonly log: List<Entry> = [],
+  // The shell that the player has asked the next tide for.
+  pub readonly request: ShellId? = none,
 }
   claim @finds.size >= 3 and every find in @finds { @morning.is_vacant(find) }
   // No find is on the beach twice.
@@ -47,6 +49,7 @@ pub type Summer {
   claim every spare in @spares { @morning.is_vacant(spare) and not @finds.has(spare) }
   claim if @spare_out is some(spare) { @spares.has(spare) }
   claim @log.size == @visit or @ledge == @spares
+  claim if @request is some(shell) { @visit < visits_per_summer and shell < @morning.shells.size }
   // One find came home on each earlier visit, and at most one has today.
   claim @log.size == @visit - 1 or (@log.size == @visit and @choice is not none)
   claim every entry in @log { entry.find < @morning.shells.size }
@@ -127,6 +130,7 @@ pub fn Summer.new(seed: Int) -> Summer {
 
 pub fn Summer.is_settled(self) -> Bool { @log.size == @visit }
 pub fn Summer.is_over(self) -> Bool { @log.size == visits_per_summer }
+pub fn Summer.is_tide_to_come(self) -> Bool { @visit < visits_per_summer }
 pub fn Summer.snacks_left(self) -> Int { snacks_per_visit - @snacks.size }
 
 // The chains that the chosen find and spare would start, or did start once the visit is settled.
@@ -273,6 +277,7 @@ pub fn Summer.at_dawn(self) -> Summer {
     spare_out: none,
     ledge: @spares,
     log: @log[..@visit - 1],
+    request: none,
   }
 }
 
@@ -288,6 +293,7 @@ pub type Step =
   | bring_home
   | keep(ShellId)
   | let_go(ShellId)
+  | ask_for(ShellId?)
   | turn_tide
 
 // Returns false if the find can't come home, the ledge is full, or the tide can't turn.
@@ -310,6 +316,7 @@ pub fn Summer.play(edit self, step: Step) -> Bool {
     :bring_home => return @bring_home()
     :keep(shell) => return @keep(shell)
     :let_go(shell) => @let_go(shell)
+    :ask_for(shell) => @ask_for(shell)
     :turn_tide => return @turn_tide()
   }
 
@@ -423,6 +430,14 @@ pub fn Summer.let_go(edit self, shell: ShellId) {
   if @is_keeping_time() { @ledge.retain(other => other != shell) }
 }
 
+// Any shell in the album can be asked for, even a home or a spare, since it may be free by the time
+// the tide turns. Asking for none takes the request back.
+pub fn Summer.ask_for(edit self, request: ShellId?) {
+  if not @is_tide_to_come() { return }
+  if request is some(shell) and @pool().tenants(shell).is_empty() { return }
+  @request = request
+}
+
 // Returns false if today's visit isn't settled, or was the last.
 pub fn Summer.turn_tide(edit self) -> Bool {
   require has_sound_ledge(self)
@@ -466,7 +481,7 @@ pub fn Summer.turn_tide(edit self) -> Bool {
   prove every spare in @ledge { morning.is_vacant(spare) }
   spurts = nature.grow_family(edit morning, edit rng)
   spares = copy @ledge
-  finds = nature.wash_up(edit morning, edit rng, spares: spares)
+  finds = nature.wash_up(edit morning, edit rng, spares: spares, request: @request)
   self = Summer {
     seed: @seed,
     visit: @visit + 1,
@@ -477,6 +492,7 @@ pub fn Summer.turn_tide(edit self) -> Bool {
     spares,
     ledge: spares,
     log: @log,
+    request: none,
   }
 
   true

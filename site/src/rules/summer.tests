@@ -1,4 +1,5 @@
-import ./samples { after_visits, fourth_morning, named, third_morning }
+import ./samples { after_visits, fourth_morning, named, third_evening, third_morning }
+import ./heirlooms
 
 test "a fourth snack is refused, and one that's taken back can be given again" {
   var summer = Summer(1)
@@ -271,8 +272,92 @@ test "a summer with spares reads back at every point, and no visit beats its bes
 
 test "nothing that's done today changes the summer at dawn, from which the best plan is found" {
   var summer = fourth_morning()
-  for step in [Step.feed(:pip), :set_out(9), :choose(19), :bring_home, :let_go(2), :keep(7)] {
+  for step in [
+    Step.feed(:pip), :set_out(9), :choose(19), :bring_home, :let_go(2), :keep(7), :ask_for(2),
+  ] {
     before = copy summer
     expect summer.play(step) and summer != before and summer.at_dawn() == fourth_morning()
+  }
+}
+
+fn fourth_find(summer: Summer) -> Text { titles(summer, summer.finds[3..]) }
+
+test "the shell that was asked for last is the fourth find, for one tide" {
+  var summer = third_evening()
+  for title in ["Sky Moon Snail", "Indigo Bubble"] { summer.ask_for(named(summer, title)) }
+  expect summer.turn_tide() and fourth_find(summer) == "Indigo Bubble" and summer.request is none
+  summer.choose(named(summer, "Indigo Miter"))
+  expect summer.bring_home() and summer.turn_tide() and fourth_find(summer) == "Sky Moon Snail"
+}
+
+test "a request that's taken back leaves no trace" {
+  var summer = third_evening()
+  summer.ask_for(named(summer, "Indigo Bubble"))
+  summer.ask_for(none)
+  expect summer == third_evening()
+}
+
+test "a home or a spare that's asked for washes up, if it's free when the tide turns" {
+  var summer = third_morning()
+  shell = named(summer, each("Indigo Bubble", "Sky Moon Snail"))
+  summer.ask_for(shell)
+  summer.choose(named(summer, "Rose Wentletrap"))
+  expect summer.bring_home()
+  summer.let_go(named(summer, "Sky Moon Snail"))
+  expect summer.turn_tide() and summer.finds[3] == shell
+}
+
+test "the tide chooses as usual if it's asked for a home, a spare or a shell that nobody wants" {
+  var summer = third_evening()
+  expect summer.keep(named(summer, "Indigo Bubble"))
+  summer.ask_for(named(summer, each("Rose Turban", "Indigo Bubble", "Amber Bubble")))
+  expect summer.request is not none and summer.turn_tide()
+  expect fourth_find(summer) == "Sky Moon Snail" and titles(summer, summer.ledge) == "Indigo Bubble"
+}
+
+test "only a shell that's been lived in can be asked for, which today's find is once it's home" {
+  var summer = Summer(7)
+  summer.ask_for(8)
+  summer.choose(9)
+  summer.ask_for(each(9, 10, 99))
+  expect summer.request == 8 and summer.bring_home()
+  summer.ask_for(9)
+  summer.ask_for(each(10, 99))
+  expect summer.request == 9
+}
+
+test "a shell can be asked for on visit 11, and not on visit 12, even by editing the save" {
+  var summer = samples.planned_summer(7, [samples.Day { snacks: [none; 3], pick: 0 }; 12], 11)
+  summer.ask_for(0)
+  expect summer.request == 0 and summer.bring_home() and summer.turn_tide()
+  summer.ask_for(0)
+  expect summer.request is none
+  expect is_refused_with(`"log":`, `"request":0,"log":`)
+}
+
+test "a save is refused if it asks for a shell that doesn't exist" {
+  text = json.encode(third_evening())
+  expect from_save(text.replace(`"log":`, `"request":17,"log":`))?.request == 17
+  expect from_save(text.replace(`"log":`, `"request":18,"log":`)) is none
+}
+
+test "asking for any shell in the album changes only the next fourth find" (
+  seed: Int,
+  days: [samples.Day; 12],
+  visit: Visit,
+) {
+  set_time_limit(120s)
+  var evening = samples.planned_summer(seed, days, min(visit, 11))
+  evening.ask_for(none)
+  expect evening.bring_home()
+  var usual = copy evening
+  expect usual.turn_tide()
+  for heirloom in heirlooms.album(evening.pool()) {
+    var summer = copy evening
+    summer.ask_for(heirloom.id)
+    expect summer.turn_tide() and summer.morning == usual.morning and summer.spurts == usual.spurts
+    is_free = not usual.morning.homes.has(heirloom.id) and not usual.ledge.has(heirloom.id)
+    is_granted = is_free and Crab.all.any(crab => usual.morning.wants(crab, heirloom.id))
+    expect summer.finds == if is_granted { usual.finds[..3] + [heirloom.id] } else { usual.finds }
   }
 }
