@@ -77,6 +77,7 @@ pub fn keep(shell: ShellId) {
 }
 
 pub fn let_go(shell: ShellId) { play(:let_go(shell)) }
+pub fn ask_for(shell: ShellId?) { play(:ask_for(shell)) }
 
 action play_show() {
   restart if running

@@ -11,6 +11,13 @@ pub view Album() {
     <p class="invitation">
       "Every shell remembers its tenants. Can you hand one down through all nine?"
     </p>
+    <p id="asking" class="invitation">
+      if game.season.is_tide_to_come() {
+        "Ask the tide for one, and it's the next visit's fourth find if it's free and somebody wants it."
+      } else {
+        "No shell can be asked for, since no tide is to come after the last visit."
+      }
+    </p>
     <div class="pages">
       for heirloom in heirlooms.album(game.family) { <AlbumPage heirloom={heirloom}/> }
     </div>
@@ -39,6 +46,7 @@ view AlbumPage(heirloom: Heirloom) {
     <h3>{@shell.title()}</h3>
     <small>"{@shell.size} mm · {words.features(@shell.species)}"</small>
     <p class="whereabouts">{whereabouts(heirloom.id)}</p>
+    if game.season.is_tide_to_come() { <Request id={heirloom.id}/> }
     <ol aria-label="Tenants">
       for i, tenancy in heirloom.tenancies key i {
         <li>
@@ -49,4 +57,18 @@ view AlbumPage(heirloom: Heirloom) {
       }
     </ol>
   </article>
+}
+
+view Request(id: ShellId) {
+  live is_asked = game.season.request == id
+  live label = if @is_asked { "Take back the request" } else { "Ask the tide for it" }
+
+  if @is_asked { <strong class="asked">"Asked for"</strong> }
+  <button
+    class="small"
+    aria-label="{@label}: {game.family.shells[id].title()}"
+    on.click={game.ask_for(if @is_asked { none } else { id })}
+  >
+    {@label}
+  </button>
 }

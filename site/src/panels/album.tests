@@ -1,6 +1,7 @@
 import json
-import test_tabs { css, open_tab }
-import ../helpers { bring_home, text }
+import test_tabs { BrowserTab, css, open_tab }
+import ../helpers { bring_home, open_at, text }
+import ../rules/samples { third_evening }
 import ../rules/summer { Summer }
 
 with test_tabs
@@ -48,4 +49,150 @@ test "a castoff that's left on the beach goes out with the tide again" {
   expect text(tab, "#heirloom-1 .whereabouts") == "Washed back up"
   bring_home(tab, "Jade Star Shell")
   expect text(tab, "#heirloom-1 .whereabouts") == "Out with the tide"
+}
+
+fn ask_for(tab: BrowserTab, shell: Str) { tab.click("Ask the tide for it: {shell}") }
+
+// The shells whose cards say that they're asked for.
+fn asked(tab: BrowserTab) -> Text {
+  titles = tab.texts(css(".album h3"))
+  titles.filter(title => card(tab, title, ".asked") == "Asked for").join(", ")
+}
+
+fn card(tab: BrowserTab, shell: Str, part: Str) -> Text {
+  at = tab.texts(css(".album h3")).find(shell) else panic("{shell} isn't in the album")
+  text(tab, ".album article:nth-child({at + 1}) {part}")
+}
+
+fn finds(tab: BrowserTab) -> Text { tab.texts(css(".find strong")).join(", ") }
+
+// Brings these home in turn, and stops before the last one's tide.
+fn play(tab: BrowserTab, shells: [Str]) {
+  for i, shell in shells {
+    if i > 0 { tab.click("Let the tide turn") }
+    bring_home(tab, shell)
+  }
+}
+
+const first_three = ["Indigo Bubble", "Rose Turban", "Rose Wentletrap"]
+const new_on_visit_four = "Indigo Miter, Rose Star Shell, Amber Moon Snail"
+
+test "the shell that's asked for washes back up, and the next tide chooses for itself" {
+  tab = open_tab("/")
+  play(tab, first_three)
+  ask_for(tab, "Indigo Bubble")
+  expect asked(tab) == "Indigo Bubble" and text(tab, "#pearls") == "32 pearls"
+  tab.click("Let the tide turn")
+  expect finds(tab) == "{new_on_visit_four}, Indigo Bubble" and asked(tab) == ""
+  expect card(tab, "Sky Moon Snail", ".whereabouts") == "Out with the tide"
+  expect card(tab, "Indigo Bubble", ".whereabouts") == "Washed back up"
+  expect text(tab, ".find:last-child em") == "Washed back up"
+  tab.click("Indigo Bubble")
+  expect text(tab, ".chain li") == "Marge | Clem | Juno | Pip"
+  expect text(tab, "#sum, #par") == "4 would move + 5 with room = 9 pearls | 12 possible"
+
+  bring_home(tab, "Indigo Miter")
+  tab.click("Let the tide turn")
+  expect finds(tab) == "Jade Conch, Jade Nerite, Indigo Murex, Sky Moon Snail"
+}
+
+test "the keyboard can ask for a shell and take the request back, without losing its place" {
+  tab = open_at(third_evening())
+  untouched = tab.screen()
+  tab.press_in("Ask the tide for it: Indigo Bubble", "enter")
+  expect asked(tab) == "Indigo Bubble" and tab.is_focused("Take back the request: Indigo Bubble")
+  tab.press("space")
+  expect tab.screen() == untouched and tab.is_focused("Ask the tide for it: Indigo Bubble")
+  tab.click("Let the tide turn")
+  expect finds(tab) == "{new_on_visit_four}, Sky Moon Snail"
+}
+
+test "a second request replaces the first, and survives a reload" {
+  tab = open_at(third_evening())
+  ask_for(tab, "Sky Moon Snail")
+  ask_for(tab, "Indigo Bubble")
+  tab.reload()
+  expect asked(tab) == "Indigo Bubble"
+  tab.click("Let the tide turn")
+  expect finds(tab) == "{new_on_visit_four}, Indigo Bubble"
+}
+
+test "a request that's made while planning is for the next visit, and the shell keeps its tenants" {
+  tab = open_tab("/")
+  play(tab, ["Indigo Bubble", "Amber Auger", "Rose Wentletrap"])
+  tab.click("Let the tide turn")
+  ask_for(tab, "Amber Auger")
+  expect text(tab, ".find:nth-child(4) strong") == "Sky Moon Snail"
+  bring_home(tab, "Indigo Miter")
+  expect text(tab, "#earned").contains("11 of ") and asked(tab) == "Amber Auger"
+  tab.click("Let the tide turn")
+  expect finds(tab) == "Indigo Murex, Violet Crown, Jade Miter, Amber Auger"
+  tab.click("Amber Auger")
+  expect text(tab, "#sum") == "4 would move + 7 with room = 11 pearls"
+  bring_home(tab, "Amber Auger")
+  expect text(tab, ".chain li") == "Otis | Clem | Fitz | Wren"
+  expect card(tab, "Amber Auger", "li") == "Duchess visits 2–3 | Otis since visit 5"
+}
+
+test "starting over clears the request" {
+  tab = open_at(third_evening())
+  ask_for(tab, "Indigo Bubble")
+  for step in ["Replay the first summer", "Start over"] { tab.click(step) }
+  expect asked(tab) == ""
+  play(tab, first_three)
+  expect asked(tab) == ""
+  tab.click("Let the tide turn")
+  expect finds(tab) == "{new_on_visit_four}, Sky Moon Snail"
+
+  ask_for(tab, "Sky Moon Snail")
+  for step in ["New summer", "Start over"] { tab.click(step) }
+  expect asked(tab) == ""
+}
+
+const unasked_save: [u8] = embed "../rules/golden/before_requests.json"
+
+test "an older save loads with no request" {
+  tab = open_tab("/")
+  tab.store(:local, "summer", unasked_save.utf8_lossy())
+  tab.reload()
+  expect text(tab, "#visit") == "Visit 4 of 12" and asked(tab) == ""
+}
+
+test "two tabs have one request between them, and the tide heeds the later" {
+  (first, second) = (open_at(third_evening()), open_tab("/"))
+  ask_for(first, "Indigo Bubble")
+  ask_for(second, "Sky Moon Snail")
+  expect asked(first) == "Sky Moon Snail"
+
+  var season = third_evening()
+  season.ask_for(samples.named(season, "Indigo Bubble"))
+  first.store(:local, "summer", json.encode(season), is_heard: false)
+  first.click("Let the tide turn")
+  expect finds(first) == "{new_on_visit_four}, Indigo Bubble"
+}
+
+test "on visit 12 no shell can be asked for, and the album says why" {
+  why = "No shell can be asked for, since no tide is to come after the last visit."
+  tab = open_at(samples.planned_summer(7, [samples.Day { snacks: [none; 3], pick: 0 }; 12], 11))
+  bring_home(tab, css(".find:first-child input"))
+  expect tab.count(css(".album button")) == tab.count(css(".album article"))
+  expect not tab.is_visible(why)
+  tab.click("Let the tide turn")
+  expect tab.count(css(".album button")) == 0 and tab.is_visible(why)
+  bring_home(tab, css(".find:first-child input"))
+  expect tab.count(css(".album button")) == 0 and tab.is_visible(why)
+}
+
+test "on a phone, the button fits its card and stays under the finger" {
+  set_time_limit(120s)
+  tab = open_at(third_evening())
+  tab.resize(390, 800)
+  tab.focus("Ask the tide for it: Indigo Bubble")
+  before = tab.bounding_box(css("#heirloom-9 button"))
+  tab.press("enter")
+  expect tab.bounding_box(css("#heirloom-9 button")) == before and before.height >= 24.0
+  expect not tab.bounding_box(css(".asked")).overlaps(tab.bounding_box(css("#heirloom-9 .tag")))
+  for part in ["html", "#heirloom-9", "#heirloom-9 button"] {
+    expect not tab.overflows_horizontally(css(part))
+  }
 }
