@@ -134,6 +134,17 @@ test "a request that's made while planning is for the next visit, and the shell 
   expect card(tab, "Amber Auger", "li") == "Duchess visits 2–3 | Otis since visit 5"
 }
 
+test "the shell that was asked for counts in the possible pearls and the hints" {
+  var season = samples.planned_summer(18, [samples.Day { snacks: [none; 3], pick: 0 }; 12], 5)
+  expect season.bring_home()
+  tab = open_at(season)
+  ask_for(tab, "Coral Miter")
+  for step in ["Let the tide turn", "Hint"] { tab.click(step) }
+  tab.click(css(".find:first-child input"))
+  expect text(tab, "#hint, #par") == "Try the Coral Miter. | 11 possible"
+  expect season.turn_tide() and season.best().pearls == 9
+}
+
 test "starting over clears the request" {
   tab = open_at(third_evening())
   ask_for(tab, "Indigo Bubble")
