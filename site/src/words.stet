@@ -2,6 +2,7 @@
 import ./rules/crabs { Crab, Feature }
 import ./rules/exchange { Exchange }
 import ./rules/heirlooms { Tenancy }
+import ./rules/nature { Refusal }
 import ./rules/opinions { Opinion }
 import ./rules/outcomes { Outcome }
 import ./rules/pool { Pool, ShellId }
@@ -108,6 +109,16 @@ pub fn heritage(outcome: Outcome) -> Text? {
   }
 
   "The {outcome.after().shells[oldest.id].title()} has now housed {names(tenants)}."
+}
+
+pub fn apology(shell: Shell, refusal: Refusal) -> Text {
+  reason: Text = match refusal {
+    :lived_in(crab) => "{crab.title} lives in it"
+    :on_ledge => "it's on the ledge"
+    :unwanted => "nobody wanted it this morning"
+  }
+
+  "The tide didn't bring the {shell.title()}, since {reason}."
 }
 
 pub fn dates(tenancy: Tenancy) -> Text {

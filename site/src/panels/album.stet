@@ -31,6 +31,20 @@ fn whereabouts(id: ShellId) -> Text {
   if is_ashore { "Washed back up" } else { "Out with the tide" }
 }
 
+// As things stand. The tide goes by how they are once it has turned and the crabs have grown.
+fn prospects(id: ShellId) -> Text {
+  if game.family.resident(id) is some(crab) {
+    return "The tide can't bring it while {crab.title} lives in it."
+  }
+
+  if game.ledge.has(id) { return "The tide can't bring it while it's on the ledge." }
+  if game.family.is_too_small_for_anyone(id) {
+    return "The tide won't bring it, since it's too small for anyone."
+  }
+
+  "The tide will bring it if somebody wants it then."
+}
+
 view AlbumPage(heirloom: Heirloom) {
   live shell = game.family.shells[heirloom.id]
 
@@ -67,8 +81,10 @@ view Request(id: ShellId) {
   <button
     class="small"
     aria-label="{@label}: {game.family.shells[id].title()}"
+    aria-describedby={if @is_asked { "prospects" } else { none }}
     on.click={game.ask_for(if @is_asked { none } else { id })}
   >
     {@label}
   </button>
+  if @is_asked { <small id="prospects">{prospects(id)}</small> }
 }

@@ -86,7 +86,7 @@ test "the shell that's asked for washes back up, and the next tide chooses for i
   expect finds(tab) == "{new_on_visit_four}, Indigo Bubble" and asked(tab) == ""
   expect card(tab, "Sky Moon Snail", ".whereabouts") == "Out with the tide"
   expect card(tab, "Indigo Bubble", ".whereabouts") == "Washed back up"
-  expect text(tab, ".find:last-child em") == "Washed back up"
+  expect text(tab, ".find:last-child em, #refusal") == "Washed back up"
   tab.click("Indigo Bubble")
   expect text(tab, ".chain li") == "Marge | Clem | Juno | Pip"
   expect text(tab, "#sum, #par") == "4 would move + 5 with room = 9 pearls | 12 possible"
@@ -143,6 +143,55 @@ test "the shell that was asked for counts in the possible pearls and the hints" 
   tab.click(css(".find:first-child input"))
   expect text(tab, "#hint, #par") == "Try the Coral Miter. | 11 possible"
   expect season.turn_tide() and season.best().pearls == 9
+}
+
+test "a request that can't be granted is explained on its card, and on the beach for one visit" {
+  (shell, warning, reason) = each(
+    ("Rose Turban", "can't bring it while Barnaby lives in it", "Barnaby lives in it"),
+    ("Indigo Bubble", "can't bring it while it's on the ledge", "it's on the ledge"),
+    (
+      "Amber Bubble",
+      "won't bring it, since it's too small for anyone",
+      "nobody wanted it this morning",
+    ),
+  )
+  tab = open_at(third_evening())
+  tab.click("Keep the Indigo Bubble")
+  ask_for(tab, shell)
+  expect card(tab, shell, "#prospects") == "The tide {warning}."
+  tab.click("Let the tide turn")
+  expect tab.is_focused(css("#beach[aria-describedby=refusal]"))
+  tab.reload()
+  expect text(tab, "#refusal") == "The tide didn't bring the {shell}, since {reason}."
+  expect finds(tab) == "{new_on_visit_four}, Sky Moon Snail" and asked(tab) == ""
+  bring_home(tab, "Indigo Miter")
+  tab.click("Let the tide turn")
+  expect text(tab, "#refusal") == ""
+}
+
+test "the card follows a shell that's asked for as it's left over, kept and let go" {
+  tab = open_at(samples.after_visits([("Indigo Bubble", none), ("Rose Turban", none)]))
+  ask_for(tab, "Indigo Bubble")
+  expect text(tab, "#prospects") == "The tide can't bring it while Duchess lives in it."
+  bring_home(tab, "Rose Wentletrap")
+  tab.click("Keep the Indigo Bubble")
+  expect text(tab, "#prospects") == "The tide can't bring it while it's on the ledge."
+  tab.click("Let go of the Indigo Bubble")
+  expect text(tab, "#prospects") == "The tide will bring it if somebody wants it then."
+  tab.click("Let the tide turn")
+  expect finds(tab) == "{new_on_visit_four}, Indigo Bubble"
+}
+
+test "a crab that moves into the shell after it's asked for keeps its home" {
+  var season = third_evening()
+  expect season.turn_tide()
+  tab = open_at(season)
+  ask_for(tab, "Sky Moon Snail")
+  bring_home(tab, "Sky Moon Snail")
+  tab.click("Let the tide turn")
+  expect text(tab, "#refusal")
+    == "The tide didn't bring the Sky Moon Snail, since Fitz lives in it."
+  expect not finds(tab).contains("Sky Moon Snail")
 }
 
 test "starting over clears the request" {

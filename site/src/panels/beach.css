@@ -1,4 +1,5 @@
 .beach { display: flex; flex-direction: column; gap: 0.75rem; outline: none; }
+#refusal { color: var(--coral); }
 .finds { display: grid; grid-template-columns: repeat(auto-fit, minmax(9.5rem, 1fr)); gap: 0.6rem; }
 
 .find {

@@ -12,7 +12,13 @@ import ./ledge { SettingOut }
 pub view Beach() {
   var hints_given = 0
 
-  <section class="panel beach" id="beach" tabindex="-1" aria-labelledby="beach-title">
+  <section
+    class="panel beach"
+    id="beach"
+    tabindex="-1"
+    aria-labelledby="beach-title"
+    aria-describedby={if game.season.refused is none { none } else { "refusal" }}
+  >
     <header>
       <h2 id="beach-title">"On the beach"</h2>
       <p role="status">
@@ -23,6 +29,9 @@ pub view Beach() {
         }
       </p>
     </header>
+    if game.season.refused is some(id) and game.season.refusal() is some(refusal) {
+      <p id="refusal">{words.apology(game.family.shells[id], refusal)}</p>
+    }
     <div class="finds" role="radiogroup" aria-label="Today's finds">
       for find in game.season.finds { <Find id={find}/> }
     </div>

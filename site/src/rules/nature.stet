@@ -88,6 +88,15 @@ pub spec fn is_wanted_castoff(pool: Pool, shell: ShellId) -> Bool {
     and any crab: Crab { pool.wants(crab, shell) }
 }
 
+pub type Refusal = lived_in(Crab) | on_ledge | unwanted
+
+// What keeps the tide from bringing back a shell of the family's, if anything does.
+pub fn refusal(pool: Pool, spares: [ShellId], shell: ShellId) -> Refusal? {
+  if pool.resident(shell) is some(crab) { return :lived_in(crab) }
+  if spares.has(shell) { return :on_ledge }
+  if Crab.all.any(crab => pool.wants(crab, shell)) { none } else { :unwanted }
+}
+
 // Between two visits, each crab grows by 2 or 3 mm. One that's bursting grows by just 1, which lets
 // a player catch up after a bad visit. Returns how much each of them grew.
 pub fn grow_family(edit pool: Pool, edit rng: Rng) -> [Size; 9] {

@@ -4,7 +4,7 @@ import json { Json }
 import random
 import ./crabs { Crab }
 import ./exchange
-import ./nature
+import ./nature { Refusal }
 import ./outcomes { Outcome }
 import ./plans { Best, Plan, Score, snacks_per_visit }
 import ./pool { Pool, ShellId }
@@ -36,6 +36,8 @@ pub type Summer {
   pub readonly log: List<Entry> = [],
   // The shell that the player has asked the next tide for.
   pub readonly request: ShellId? = none,
+  // The one that the last tide was asked for and didn't bring, so that the page can say why.
+  pub readonly refused: ShellId? = none,
 }
   claim @finds.size >= 3 and every find in @finds { @morning.is_vacant(find) }
   // No find is on the beach twice.
@@ -50,6 +52,7 @@ pub type Summer {
   claim if @spare_out is some(spare) { @spares.has(spare) }
   claim @log.size == @visit or @ledge == @spares
   claim if @request is some(shell) { @visit < visits_per_summer and shell < @morning.shells.size }
+  claim if @refused is some(shell) { shell < @morning.shells.size and not @finds.has(shell) }
   // One find came home on each earlier visit, and at most one has today.
   claim @log.size == @visit - 1 or (@log.size == @visit and @choice is not none)
   claim every entry in @log { entry.find < @morning.shells.size }
@@ -268,6 +271,9 @@ pub fn Summer.unkept(self) -> List<ShellId> { @keepable().filter(shell => not @l
 // Shells can be kept or let go once the find is home, if there's a visit still to come.
 pub fn Summer.is_keeping_time(self) -> Bool { @is_settled() and not @is_over() }
 
+// Why the last tide didn't bring the shell that it was asked for.
+pub fn Summer.refusal(self) -> Refusal? { nature.refusal(@morning, @spares, try @refused) }
+
 // The summer as it was this morning, before any of today's steps.
 pub fn Summer.at_dawn(self) -> Summer {
   Summer {
@@ -482,6 +488,7 @@ pub fn Summer.turn_tide(edit self) -> Bool {
   spurts = nature.grow_family(edit morning, edit rng)
   spares = copy @ledge
   finds = nature.wash_up(edit morning, edit rng, spares: spares, request: @request)
+  refused = if @request is some(shell) and not finds.has(shell) { @request } else { none }
   self = Summer {
     seed: @seed,
     visit: @visit + 1,
@@ -493,6 +500,7 @@ pub fn Summer.turn_tide(edit self) -> Bool {
     ledge: spares,
     log: @log,
     request: none,
+    refused,
   }
 
   true

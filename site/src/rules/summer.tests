@@ -341,6 +341,12 @@ test "a save is refused if it asks for a shell that doesn't exist" {
   expect from_save(text.replace(`"log":`, `"request":18,"log":`)) is none
 }
 
+test "a save is refused if it says that the tide didn't bring a find, or a shell that doesn't exist" {
+  text = json.encode(fourth_morning())
+  expect from_save(text.replace(`"log":`, `"refused":2,"log":`))?.refusal() == :on_ledge
+  expect from_save(text.replace(`"log":`, "\"refused\":{each(18, 21)},\"log\":")) is none
+}
+
 test "asking for any shell in the album changes only the next fourth find" (
   seed: Int,
   days: [samples.Day; 12],
@@ -359,5 +365,7 @@ test "asking for any shell in the album changes only the next fourth find" (
     is_free = not usual.morning.homes.has(heirloom.id) and not usual.ledge.has(heirloom.id)
     is_granted = is_free and Crab.all.any(crab => usual.morning.wants(crab, heirloom.id))
     expect summer.finds == if is_granted { usual.finds[..3] + [heirloom.id] } else { usual.finds }
+    expect summer.refused == if is_granted { none } else { some(heirloom.id) }
+    expect (summer.refusal() is none) == is_granted
   }
 }
