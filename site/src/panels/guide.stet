@@ -46,6 +46,18 @@ pub view Guide(on.close) {
         "On a later visit, set out one spare along with your find. When the find's chain ends, the spare starts a second. If it ends up empty, it goes back on the ledge. A crab that moves in both chains earns one pearl for moving."
       </li>
     </ol>
+    <h3>"Asking the tide"</h3>
+    <p>"The tide may bring an old shell back as a fourth find, and you can tell it which."</p>
+    <ol id="asking-rules">
+      <li>
+        <strong>"Ask for a shell. "</strong>
+        "Press the button on its card under Heirlooms, while you plan or once the find is home. It's free. You have one request at a time, which you can take back or replace. On visit 12 there's no tide to ask."
+      </li>
+      <li>
+        <strong>"Let the tide turn. "</strong>
+        "That shell is the fourth find, unless a crab lives in it, it's on the ledge, or nobody wants it once they've grown. Then the tide chooses as usual, and the beach says why. Either way, the request is forgotten."
+      </li>
+    </ol>
     <h3>"Ranks"</h3>
     <p>"After twelve visits, the crabs name you by your pearls."</p>
     <ul class="ranks">

@@ -23,3 +23,9 @@ test "the guide explains the ledge" with test_tabs {
   tab.click("How to play")
   expect text(tab, "#ledge-rules strong") == "Keep a leftover. | Set out a spare."
 }
+
+test "the guide explains asking the tide" with test_tabs {
+  tab = open_tab("/")
+  tab.click("How to play")
+  expect text(tab, "#asking-rules strong") == "Ask for a shell. | Let the tide turn."
+}
