@@ -9,7 +9,7 @@ h3 { font-family: var(--font-heading); font-size: 1.1rem; }
 .vacant .whereabouts { color: var(--faded); font-style: italic; font-weight: 400; }
 
 .asked { position: absolute; inset: 0.8rem auto auto 0.7rem; padding: 0.1rem 0.6rem; border-radius: 1rem; background: var(--sea); color: white; font-size: 0.72rem; }
-article:has(.asked) { border-color: var(--sea); box-shadow: 0 0 0 1px var(--sea); }
+article:has(.asked) { border: 1px solid var(--sea); box-shadow: 0 0 0 1px var(--sea); }
 button { width: 100%; height: auto; margin-bottom: 0.5rem; padding: 0.25rem; border: 1px solid var(--sea); background: white; color: var(--sea); white-space: normal; }
 #prospects { margin-bottom: 0.5rem; }
 

@@ -13,7 +13,7 @@ pub view Album() {
     </p>
     <p id="asking" class="invitation">
       if game.season.is_tide_to_come() {
-        "Ask the tide for one, and it's the next visit's fourth find if it's free and somebody wants it."
+        "Ask for one, and the next tide brings it as a fourth find, if it's not a home or a spare and somebody wants it."
       } else {
         "No shell can be asked for, since no tide is to come after the last visit."
       }

@@ -256,3 +256,18 @@ test "on a phone, the button fits its card and stays under the finger" {
     expect not tab.overflows_horizontally(css(part))
   }
 }
+
+test "on a phone, Tab reaches each card's button in turn, clear of the forecast's bar" {
+  set_time_limit(120s)
+  tab = open_tab("/")
+  tab.resize(390, 600)
+  tab.set_frame_rate(10)
+  tab.click("Indigo Bubble")
+  titles = tab.texts(css(".album h3"))
+  tab.focus("Ask the tide for it: {titles[0]}")
+  for title in titles[1..] {
+    tab.press("tab")
+    expect tab.is_focused("Ask the tide for it: {title}")
+    expect not tab.bounding_box(css(":focus")).overlaps(tab.bounding_box(css("#tally")))
+  }
+}
