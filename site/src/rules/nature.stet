@@ -58,14 +58,25 @@ pub fn wash_up(
     is_wanted_castoff(old pool, shell) and not spares.has(shell)
   }
 
-  line = pool.line_up()
+  // A shell that was asked for is that fourth find, if it could be one at all.
+  claim if request is some(shell) and is_wanted_castoff(old pool, shell) and not spares.has(shell) {
+    result.get(3) == shell
+  }
+
   old_friend = returning_shell(pool, spares, request)
+  var finds = add_new_shells(edit pool, edit rng)
+  if old_friend is some(shell) { finds.push(shell) }
+  finds
+}
+
+// This isn't told the request, so asking can't change what's new.
+fn add_new_shells(edit pool: Pool, edit rng: Rng) -> List<ShellId> {
+  line = pool.line_up()
   var finds = List<ShellId>()
   for place in [0, rng.between(1, 2), rng.between(0, 4)] {
     finds.push(pool.add_shell(new_shell(pool, line[place], edit rng)))
   }
 
-  if old_friend is some(shell) { finds.push(shell) }
   finds
 }
 
@@ -73,6 +84,9 @@ pub fn wash_up(
 // most lived-in. It can't reach the ledge.
 fn returning_shell(pool: Pool, spares: [ShellId], request: ShellId?) -> ShellId? {
   claim if result is some(shell) { is_wanted_castoff(pool, shell) and not spares.has(shell) }
+  claim if request is some(shell) and is_wanted_castoff(pool, shell) and not spares.has(shell) {
+    result == shell
+  }
 
   castoffs = pool.stays
     .map(stay => stay.shell)
@@ -92,6 +106,16 @@ pub type Refusal = lived_in(Crab) | on_ledge | unwanted
 
 // What keeps the tide from bringing back a shell of the family's, if anything does.
 pub fn refusal(pool: Pool, spares: [ShellId], shell: ShellId) -> Refusal? {
+  // The reason that's given is true, and there is one unless the shell is free and wanted.
+  claim match result {
+    some(:lived_in(crab)) => pool.home_of(crab) == shell
+    some(:on_ledge) => spares.has(shell)
+    some(:unwanted) => every crab: Crab { not pool.wants(crab, shell) }
+    none => not pool.homes.has(shell)
+      and not spares.has(shell)
+      and any crab: Crab { pool.wants(crab, shell) }
+  }
+
   if pool.resident(shell) is some(crab) { return :lived_in(crab) }
   if spares.has(shell) { return :on_ledge }
   if Crab.all.any(crab => pool.wants(crab, shell)) { none } else { :unwanted }

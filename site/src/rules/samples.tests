@@ -39,7 +39,13 @@ pub fn crowded_pool(lodgers: [Lodger; 9]) -> Pool {
   Pool(sizes, homes)
 }
 
-pub data Day { snacks: [Crab?; 3], pick: u8, spare: u8 = 0, keeps: [Bool; 4] = [false; 4], request: u8? = none }
+pub data Day {
+  snacks: [Crab?; 3],
+  pick: u8,
+  spare: u8 = 0,
+  keeps: [Bool; 4] = [false; 4],
+  request: u8? = none,
+}
 
 // A summer that's been played up to this visit, whose snacks, find and spare are chosen but not yet
 // home.

@@ -307,6 +307,11 @@ pub fn Summer.play(edit self, step: Step) -> Bool {
   // Nothing is kept unless the player asks.
   claim every shell in @ledge { (old @ledge).has(shell) or step == :keep(shell) }
 
+  // A request stands until the player changes it or the tide turns, and only the player makes one.
+  claim @request == old @request
+    or step == :ask_for(@request)
+    or (step == :turn_tide and result and @request is none)
+
   // A spare leaves only when a crab moves in or the player lets it go.
   claim every shell in old @ledge {
     @ledge.has(shell)
@@ -439,6 +444,17 @@ pub fn Summer.let_go(edit self, shell: ShellId) {
 // Any shell in the album can be asked for, even a home or a spare, since it may be free by the time
 // the tide turns. Asking for none takes the request back.
 pub fn Summer.ask_for(edit self, request: ShellId?) {
+  claim identical(self, Summer { ..old self, request: @request })
+  claim if (old self).pool() returns pool {
+    is_allowed = if request is some(shell) {
+      @visit < 12 and pool.stays.any(stay => stay.shell == shell)
+    } else {
+      true
+    }
+
+    @request == if is_allowed { request } else { old @request }
+  }
+
   if not @is_tide_to_come() { return }
   if request is some(shell) and @pool().tenants(shell).is_empty() { return }
   @request = request
@@ -450,7 +466,7 @@ pub fn Summer.turn_tide(edit self) -> Bool {
   claim result == ((old self).is_settled() and old @visit < 12)
   claim if result { @visit == old @visit + 1 } else { identical(self, old self) }
   claim if result {
-    @snacks.is_empty() and @choice is none and @spare_out is none
+    @snacks.is_empty() and @choice is none and @spare_out is none and @request is none
   }
 
   claim @log == old @log and @seed == old @seed and @ledge == old @ledge
@@ -478,6 +494,20 @@ pub fn Summer.turn_tide(edit self) -> Bool {
 
   claim if result and @finds.get(3) is some(shell) { nature.is_wanted_castoff(@morning, shell) }
 
+  // An heirloom that was asked for is the fourth find, unless it's a home, a spare or unwanted.
+  claim if result and old @request is some(shell) and nature.is_wanted_castoff(@morning, shell) {
+    @ledge.has(shell) or @finds.get(3) == shell
+  }
+
+  // No request fails without a reason, and none is said to have failed unless it did.
+  claim if result {
+    @refused == if @finds.get(3) == old @request { none } else { old @request }
+  }
+
+  claim if result and @refused is some(shell) and @morning.stays.any(stay => stay.shell == shell) {
+    if @refusal() returns reason { reason is not none }
+  }
+
   if not @is_settled() or @is_over() { return false }
   var morning = @pool(), rng = random.stream(@seed, @visit + 1)
   prove every i in 0..morning.stays.size {
@@ -504,4 +534,27 @@ pub fn Summer.turn_tide(edit self) -> Bool {
   }
 
   true
+}
+
+// Two summers that differ only in their request have the same day.
+pub proof fn asking_leaves_today(summer: Summer, other: Summer) {
+  require identical(other, Summer { ..summer, request: other.request })
+  claim if summer.outcome() returns outcome and other.outcome() returns same { same == outcome }
+  claim if summer.pool() returns pool and other.pool() returns same { same == pool }
+  claim identical(other.at_dawn(), summer.at_dawn())
+}
+
+// After the tide, they differ only in the fourth find, and in what's said to have been refused.
+pub proof fn asking_leaves_tomorrow(summer: Summer, other: Summer) {
+  require identical(other, Summer { ..summer, request: other.request })
+  claim if after_tide(summer) returns some(usual) and after_tide(other) returns some(asked) {
+    identical(asked, Summer { ..usual, finds: asked.finds, refused: asked.refused })
+      and asked.finds[..3] == usual.finds[..3]
+  }
+}
+
+// A claim can't make a call that edits its argument, so it calls this.
+fn after_tide(summer: Summer) -> Summer? {
+  var next = summer
+  if next.turn_tide() { next } else { none }
 }
