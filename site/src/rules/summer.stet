@@ -541,6 +541,7 @@ pub proof fn asking_leaves_today(summer: Summer, other: Summer) {
   require identical(other, Summer { ..summer, request: other.request })
   claim if summer.outcome() returns outcome and other.outcome() returns same { same == outcome }
   claim if summer.pool() returns pool and other.pool() returns same { same == pool }
+  claim if summer.best() returns best and other.best() returns same { same == best }
   claim identical(other.at_dawn(), summer.at_dawn())
 }
 
