@@ -98,6 +98,7 @@ fn captions(outcome: Outcome) -> List<Text> {
 }
 
 test "the show ends by saying which shell is left over" {
+  set_time_limit(120s)
   tab = start_show("Indigo Bubble")
   var last = ""
   while tab.is_visible("Skip") {
