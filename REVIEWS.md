@@ -38,3 +38,29 @@ Slips were planted in a scratch copy. The claims refused four ways of going arou
 - `Summer.refusal` gave "it's on the ledge" as the reason for every refusal.
 - `Summer.play` ignored a request, refused every "Keep", gave every snack to Pip, or fed Pip whenever a shell was asked for.
 - `heirlooms.album` left out a shell that had been lived in.
+
+## 2027-01-08, at 0f242f9
+
+No new bug. The code hasn't changed since the review above, so its bug is still open. This one looked at touch screens, sound, the logbook and the built site.
+
+### For the owner to decide
+
+- **On a phone, should "Let the tide turn" land where "Skip" just was?** This is the question about a late Enter above, but it needs no keyboard. In a touch window of 390 by 664, play the first summer. Bring home the Indigo Bubble and keep the Amber Bubble, then the Rose Turban and keep the Sky Moon Snail, and then bring home the Rose Wentletrap. Tap where "Skip" was, 0.15 seconds after the show ends. Visit 4 begins, and the Indigo Bubble can no longer be kept or asked for on visit 3. One button took the other's place in 34 of 44 visits at that size, and in 5 of 44 at 390 by 844. With reduced motion, it can take the place of "Bring it home" too. A double tap is safe, but a second tap 0.6 seconds after the first turns the tide.
+- **Should a touch screen be able to show why a crab gives a shell its hearts?** Only the tooltip on a home adds them up, and neither a tap nor a long press showed it. At 390 pixels wide the row also leaves out the species, so Duchess's first home is just "♥4 tight, 36 mm".
+- **Should visit 12's result say "The tide takes" the leftover?** The album, on the same page, says that "no tide is to come after the last visit".
+- **Does the page have to fit 320 pixels?** There the words on a crab's home run under the arrow and the Feed button. Nothing overflowed at 360 or 390.
+
+### What was tried
+
+All of it was in Chromium, and touch was emulated.
+
+- On the site that `stet build` makes: the finds and pearls of the ticket's cases, with the browser closed and opened again in place of case 3's reload. Then about 2,100 random clicks shared between two tabs, with shows, reloads and starting over. The tabs always agreed, and nothing raised an error.
+- Eleven whole summers, including four that fed every snack to one crab, which took Duchess to 93 mm. In 44 of their visits, the middle of each crab and of its name was free to be clicked. Three followed the hints, and each had twelve perfect visits.
+- What a second press would hit after Keep, Let go, Feed, Undo, Hint, a find, a spare and an album's button, in 345 tries in four windows. It was never a different control.
+- A browser that blocks storage, and one that's full from the start or fills up during a summer. Each gives a warning, the game goes on, starting over still asks first, and "Keep this one" loses nothing.
+- Going Back to the page after another tab has played, sorting the logbook, and the focus after each dialog and after the last snack or hint.
+- Sound, by the notes that the page starts: one for each move, rising, in three shows.
+- A phone on its side, short windows, dark mode and high contrast.
+- A processor slowed six times, with four finds and two spares. Bringing the find home took 1.3 seconds, and turning the tide 0.7.
+
+A real phone, a real screen reader and other browsers weren't tried. What README.md calls proved wasn't checked again.
