@@ -1,6 +1,6 @@
 // Steps and questions that the page tests share.
 import json
-import test_tabs { BrowserTab, css, open_tab }
+import test_tabs { BrowserTab, becomes_true, css, open_tab }
 import ./rules/summer { Summer }
 
 pub fn text(tab: BrowserTab, selector: Str) -> Text { tab.texts(css(selector)).join(" | ") }
@@ -29,4 +29,16 @@ pub fn play_summer(tab: BrowserTab) {
     if visit > 1 { tab.click("Let the tide turn") }
     bring_home(tab, css(".find:first-child input"))
   }
+}
+
+// Brings home the find that's chosen, and leaves its show playing.
+pub fn start_show(tab: BrowserTab) {
+  tab.set_frame_rate(10)
+  tab.click("Bring it home")
+}
+
+// Returns in the frame in which the show ends.
+pub fn watch_show(tab: BrowserTab) {
+  expect tab.is_visible("Skip")
+  expect becomes_true(30s, () => not tab.is_visible("Skip"))
 }

@@ -88,10 +88,21 @@ pub fn after_visits(visits: [(Str, Str?)]) -> Summer {
   season
 }
 
-// The evening of visit 3, with nothing kept. The Indigo Bubble has just been left over.
-pub fn third_evening() -> Summer {
+// The first summer, with the first find on the beach chosen every time. This visit's isn't home yet.
+pub fn first_finds(visit: Visit) -> Summer {
+  planned_summer(7, [Day { snacks: [none; 3], pick: 0 }; 12], visit)
+}
+
+// Visit 3, with nothing kept and the Rose Wentletrap chosen.
+pub fn third_plan() -> Summer {
   var season = after_visits([("Indigo Bubble", none), ("Rose Turban", none)])
   season.choose(named(season, "Rose Wentletrap"))
+  season
+}
+
+// That evening, when the Indigo Bubble has just been left over.
+pub fn third_evening() -> Summer {
+  var season = third_plan()
   expect season.bring_home()
   season
 }
