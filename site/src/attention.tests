@@ -1,7 +1,9 @@
 // Where the end of a show leaves the player.
 import test_tabs { BrowserTab, css, wait }
 import ./helpers { open_at, start_show, text, watch_show }
+import ./rules/crabs { Crab }
 import ./rules/samples { first_finds, third_plan }
+import ./rules/summer { Summer, Visit }
 
 with test_tabs
 
@@ -58,4 +60,93 @@ test "the rank doesn't take the focus from the logbook's tab, or the tab out of 
   wait(1s)
   expect text(tab, "#rank") == "Beachcomber"
   expect tab.is_focused("Logbook") and is_in_view(tab, "Logbook", height)
+}
+
+table Screen | width: Int | height: Int {
+  phone      | 390        | 664
+  laptop     | 1280       | 800
+  tall       | 1280       | 1400
+}
+
+fn open_show(season: Summer, screen: Screen) -> BrowserTab {
+  tab = open_at(season)
+  tab.resize(screen.width, screen.height)
+  start_show(tab)
+  tab
+}
+
+// Any write by another tab ends the show, and this one changes nothing else.
+fn interrupt_show(tab: BrowserTab) {
+  saved = tab.stored(:local, "summer") else panic("nothing was saved")
+  tab.store(:local, "summer", "{saved} ")
+  expect not tab.is_visible("Skip")
+}
+
+// Every control that's there both during a show and after it, apart from the masthead's last few.
+fn controls(tab: BrowserTab) -> List<Text> {
+  var targets: List<Text> = ["How to play", "Heirlooms"]
+  for crab in Crab.all { targets.push(css("#member-{crab.name} .home:first-child")) }
+  if tab.count(css(".album button")) > 0 {
+    for title in tab.texts(css(".album h3")) { targets.push("Ask the tide for it: {title}") }
+  }
+
+  targets
+}
+
+test "however a show ends, whichever control has the focus keeps it, and stays where it is" (
+  seed: u8,
+  visit: Visit,
+  screen: Screen,
+  pick: u8,
+  is_interrupted: Bool,
+) {
+  set_time_limit(5m)
+  tab = open_show(first_finds(visit, seed: seed), screen)
+  targets = controls(tab)
+  control = targets[pick % targets.size]
+  tab.focus(control)
+  top = tab.bounding_box(control).y
+  if is_interrupted { interrupt_show(tab) } else { watch_show(tab) }
+  wait(500ms)
+  expect tab.is_focused(control) and (tab.bounding_box(control).y - top).abs() < 2.0
+}
+
+// The first show puts the album in a new order, and the last puts the rank above everything.
+test "someone who has scrolled to a row of the album still has one of its cards in that place" {
+  set_time_limit(5m)
+  tab = open_show(first_finds(each(1, 6, 12)), :phone)
+  row = each(1, 2, 3)
+  cards = [2 * row + 1, 2 * row + 2].map(nth => {
+    id = tab.attribute(css(".album article:nth-child({nth})"), "id") else panic("it has no id")
+    css("#{id}")
+  })
+
+  scroll_to(tab, cards[0], Screen.phone.height)
+  top = tab.bounding_box(cards[0]).y
+  interrupt_show(tab)
+  wait(500ms)
+  expect cards.any(card => (tab.bounding_box(card).y - top).abs() < 2.0)
+}
+
+test "someone who stays with the show, or skips it from anywhere, is taken to the result or the rank" {
+  set_time_limit(5m)
+  (visit, landing) = each((1, ".result :focus"), (12, "#rank:focus"))
+  tab = open_show(first_finds(Visit(visit)), :phone)
+  match each("watch", "touch the pool", "look away and back", "skip from afar") {
+    "touch the pool" => tab.click(css("#scene"))
+    "look away and back" => {
+      for place in [".album article:first-child", "#caption"] {
+        scroll_to(tab, css(place), Screen.phone.height)
+      }
+    }
+    "skip from afar" => {
+      scroll_to(tab, css(".album article:first-child"), Screen.phone.height)
+      tab.press("enter")
+    }
+    else => {}
+  }
+
+  if tab.is_visible("Skip") { watch_show(tab) }
+  wait(500ms)
+  expect is_in_view(tab, css(landing), Screen.phone.height)
 }

@@ -88,9 +88,9 @@ pub fn after_visits(visits: [(Str, Str?)]) -> Summer {
   season
 }
 
-// The first summer, with the first find on the beach chosen every time. This visit's isn't home yet.
-pub fn first_finds(visit: Visit) -> Summer {
-  planned_summer(7, [Day { snacks: [none; 3], pick: 0 }; 12], visit)
+// A summer with the first find on the beach chosen every time. This visit's isn't home yet.
+pub fn first_finds(visit: Visit, seed: Int = 7) -> Summer {
+  planned_summer(seed, [Day { snacks: [none; 3], pick: 0 }; 12], visit)
 }
 
 // Visit 3, with nothing kept and the Rose Wentletrap chosen.
