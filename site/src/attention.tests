@@ -1,4 +1,5 @@
 // Where the end of a show leaves the player.
+import random
 import test_tabs { BrowserTab, css, wait }
 import ./helpers { open_at, start_show, text, watch_show }
 import ./rules/crabs { Crab }
@@ -23,6 +24,7 @@ fn scroll_to(tab: BrowserTab, target: Str, window_height: Int) {
 }
 
 test "Enter asks for the shell whose button was reached during the show" {
+  set_time_limit(120s)
   tab = open_at(third_plan())
   start_show(tab)
   for _ in 0..40 {
@@ -93,22 +95,41 @@ fn controls(tab: BrowserTab) -> List<Text> {
   targets
 }
 
-test "however a show ends, whichever control has the focus keeps it, and stays where it is" (
-  seed: u8,
-  visit: Visit,
-  screen: Screen,
-  pick: u8,
-  is_interrupted: Bool,
-) {
-  set_time_limit(5m)
-  tab = open_show(first_finds(visit, seed: seed), screen)
-  targets = controls(tab)
-  control = targets[pick % targets.size]
+fn expect_left_at(tab: BrowserTab, control: Str, screen: Screen, is_interrupted: Bool) {
   tab.focus(control)
-  top = tab.bounding_box(control).y
-  if is_interrupted { interrupt_show(tab) } else { watch_show(tab) }
+
+  // A caption that wraps moves the page by a line, so it's the end of the show that's compared.
+  var top = 0.0
+  while tab.is_visible("Skip") {
+    top = tab.bounding_box(control).y
+    if is_interrupted { interrupt_show(tab) } else { wait(500ms) }
+  }
+
   wait(500ms)
-  expect tab.is_focused(control) and (tab.bounding_box(control).y - top).abs() < 2.0
+  expect tab.is_focused(control) and is_in_view(tab, control, screen.height)
+
+  // The page can follow a card that has moved down the album only as far as it can scroll.
+  page = tab.bounding_box(css("main"))
+  is_at_foot = page.y + page.height < F64(screen.height) + 1.0
+  shift = tab.bounding_box(control).y - top
+  expect shift.abs() < 2.0 or (shift > 0.0 and is_at_foot)
+}
+
+// A show takes seconds in Chromium, so this draws its own few cases.
+test "however a show ends, whichever control has the focus keeps it, and stays where it is" {
+  set_time_limit(5m)
+  draw = each(0..18)
+  var rng = random.new(draw)
+  screen = Screen.all[draw % 3]
+  tab = open_show(first_finds(Visit(1 + rng.below(12)), seed: draw), screen)
+  targets = controls(tab)
+  expect_left_at(tab, targets[rng.below(targets.size)], screen, draw >= 6)
+}
+
+test "a card that moves to the album's last row keeps the focus, and stays in view" {
+  set_time_limit(120s)
+  tab = open_show(first_finds(7, seed: 1), :tall)
+  expect_left_at(tab, "Ask the tide for it: Rose Conch", :tall, true)
 }
 
 // The first show puts the album in a new order, and the last puts the rank above everything.

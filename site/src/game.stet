@@ -2,6 +2,7 @@
 import storage
 import widgets/dialog
 import widgets/toasts
+import ./attention
 import ./rules/crabs { Crab }
 import ./rules/pool { ShellId }
 import ./rules/summer { Entry, Step, Summer }
@@ -14,7 +15,7 @@ live save = storage.slot(
   "summer",
   Summer(first_seed),
   from_text: summer.from_save,
-  on.outside_change: end_show(),
+  on.outside_change: interrupt_show(),
 )
 
 pub live season = @save.value
@@ -91,9 +92,22 @@ action play_show() {
     @show_seconds += min(now - last_frame, 100.0) / 1000.0
     last_frame = now
   }
+
+  attention.respect()
 }
 
 pub fn end_show() { play_show.stop() }
+
+fn interrupt_show() {
+  if play_show.running { attention.respect() }
+  end_show()
+}
+
+task begin_visit {
+  run while not @season.is_settled()
+
+  attention.reset()
+}
 
 pub table Start | question: Str {
   new_summer    | "Start a new summer?"

@@ -1,5 +1,6 @@
 // The summing-up after the last visit.
 import ../art/shell_art
+import ../attention
 import ../game
 import ../rules/heirlooms
 import ../rules/ranks
@@ -8,7 +9,9 @@ pub view Farewell() {
   <section class="panel farewell" aria-labelledby="rank">
     <div>
       <p>"Summer is over. The crabs name you"</p>
-      <h2 id="rank" tabindex="-1" autofocus>{ranks.rank_for(game.pearls).title}</h2>
+      <h2 id="rank" tabindex="-1" autofocus={not attention.is_elsewhere}>
+        {ranks.rank_for(game.pearls).title}
+      </h2>
       if ranks.shortfall(game.pearls) is some(short) {
         <p id="next-rank">
           "You were {short.pearls.with_noun("pearl", "pearls")} short of {short.rank.title}."

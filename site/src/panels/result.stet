@@ -1,4 +1,5 @@
 // What came of today's find.
+import ../attention
 import ../game
 import ../rules/outcomes { Outcome }
 import ../rules/summer { Entry }
@@ -25,7 +26,7 @@ pub view Result(outcome: Outcome, entry: Entry) {
         <Keeping/>
         <button
           class="primary"
-          autofocus
+          autofocus={not attention.is_elsewhere}
           aria-describedby="result-title earned aftermath"
           on.click={game.turn_tide()}
         >
