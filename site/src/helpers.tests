@@ -1,6 +1,6 @@
 // Steps and questions that the page tests share.
 import json
-import test_tabs { BrowserTab, becomes_true, css, open_tab }
+import test_tabs { BrowserTab, becomes_true, css, open_blank_tab, open_tab }
 import ./rules/summer { Summer }
 
 pub fn text(tab: BrowserTab, selector: Str) -> Text { tab.texts(css(selector)).join(" | ") }
@@ -8,6 +8,16 @@ pub fn text(tab: BrowserTab, selector: Str) -> Text { tab.texts(css(selector)).j
 pub fn open_at(season: Summer) -> BrowserTab {
   tab = open_tab("/")
   tab.store(:local, "summer", json.encode(season))
+  tab
+}
+
+// The same, on a touch screen.
+pub fn open_on_phone(season: Summer, width: Int = 390) -> BrowserTab {
+  tab = open_blank_tab()
+  tab.add_touch_screen()
+  tab.resize(width, 664)
+  tab.store(:local, "summer", json.encode(season))
+  tab.visit("/")
   tab
 }
 
