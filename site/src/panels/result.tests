@@ -1,3 +1,4 @@
+import json
 import test_tabs { BrowserTab, css, open_tab, wait }
 import ../helpers { open_at, start_show, text, watch_show }
 import ../rules/samples
@@ -9,6 +10,13 @@ fn tap_at(tab: BrowserTab, x: F64, y: F64) {
   page = tab.bounding_box(css("html"))
   tab.finger_down(css("html"), x - page.x, y - page.y)
   tab.finger_up()
+}
+
+fn click_at(tab: BrowserTab, x: F64, y: F64) {
+  page = tab.bounding_box(css("html"))
+  tab.point_at(css("html"), x - page.x, y - page.y)
+  tab.pointer_down()
+  tab.pointer_up()
 }
 
 test "a tap that's too late for Skip leaves the tide and the ledge alone" {
@@ -55,4 +63,87 @@ test "an Enter too late or too many stays at the result, and Tab goes on from th
 
   tab.press("enter")
   expect text(tab, "#visit") == "Visit 2 of 12"
+}
+
+test "however the result opens, the focus is on its words, and Tab passes the ledge before the tide" {
+  set_time_limit(5m)
+  var season = samples.keeping_all(each(1, 4, 12))
+  tab = open_at(season)
+  expect season.bring_home()
+  match each("skipped", "no show", "reloaded", "from another tab", "cut short by one") {
+    "skipped" => {
+      for step in ["Bring it home", "Skip"] { tab.click(step) }
+    }
+    "no show" => {
+      tab.set_reduced_motion(true)
+      tab.click("Bring it home")
+    }
+    "reloaded" => {
+      tab.click("Bring it home")
+      tab.reload()
+    }
+    "from another tab" => tab.store(:local, "summer", json.encode(season))
+    else => {
+      tab.click("Bring it home")
+      tab.store(:local, "summer", "{json.encode(season)} ")
+    }
+  }
+
+  opened = tab.screen()
+  for key in ["enter", "space"] { tab.press(key) }
+  expect tab.screen() == opened
+  if season.is_over() {
+    expect tab.is_focused(css("#rank"))
+    return
+  }
+
+  expect tab.name_of(css(".result:focus")) == text(tab, "#result-title")
+  expect tab.attribute(css(":focus"), "aria-describedby") == "earned aftermath"
+  for nth in 1..=season.keepable().size {
+    tab.press("tab")
+    expect tab.is_focused(css(".keeping li:nth-child({nth}) button"))
+  }
+
+  tab.press("tab")
+  expect tab.is_focused("Let the tide turn")
+}
+
+test "for the result's first second, no part of the button that has just gone does anything" {
+  set_time_limit(5m)
+  tab = helpers.open_on_phone(samples.keeping_all(each(2, 3, 7, 12)), width: each(360, 1280))
+  button = each("Skip", "Bring it home")
+  tab.set_reduced_motion(button != "Skip")
+  if button == "Skip" { start_show(tab) }
+  tab.focus(button)
+  box = tab.bounding_box(button)
+  tab.press("enter")
+  (opened, focused) = (tab.screen(), tab.name_of(css(":focus")))
+
+  // The first press comes after the half second in which Stet drops a double click by itself.
+  wait(600ms)
+  for (across, down) in [(0.5, 0.5), (0.05, 0.05), (0.95, 0.05), (0.05, 0.95), (0.95, 0.95)] {
+    (x, y) = (box.x + across * box.width, box.y + down * box.height)
+    tap_at(tab, x, y)
+    click_at(tab, x, y)
+    expect tab.screen() == opened and tab.name_of(css(":focus")) == focused
+  }
+}
+
+test "only that spot is dead, and only for that second" {
+  set_time_limit(120s)
+  tab = helpers.open_on_phone(samples.third_morning())
+  tab.tap("Rose Wentletrap")
+  start_show(tab)
+  skip = tab.bounding_box("Skip")
+  tab.press_in("Skip", "enter")
+  tide = tab.bounding_box("Let the tide turn")
+  expect tide.overlaps(skip)
+  (delay, x, visit) = each(
+    (950ms, skip.x + 5.0, "Visit 3 of 12"),
+    (1050ms, skip.x + 5.0, "Visit 4 of 12"),
+    (0ms, skip.x - 30.0, "Visit 4 of 12"),
+  )
+  wait(delay)
+  tap_at(tab, x, max(skip.y, tide.y) + 2.0)
+  expect text(tab, "#visit") == visit
 }

@@ -93,6 +93,11 @@ pub fn first_finds(visit: Visit, seed: Int = 7) -> Summer {
   planned_summer(seed, [Day { snacks: [none; 3], pick: 0 }; 12], visit)
 }
 
+// The same for the first summer, if every shell is kept that there's room for.
+pub fn keeping_all(visit: Visit) -> Summer {
+  planned_summer(7, [Day { snacks: [none; 3], pick: 0, keeps: [true; 4] }; 12], visit)
+}
+
 // Visit 3, with nothing kept and the Rose Wentletrap chosen.
 pub fn third_plan() -> Summer {
   var season = after_visits([("Indigo Bubble", none), ("Rose Turban", none)])
