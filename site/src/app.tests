@@ -44,7 +44,7 @@ test "the tide brings the next visit, with nothing chosen" {
   tab = open_tab("/")
   bring_home(tab, "Sky Miter")
   expect text(tab, "#aftermath").starts_with("Duchess and Barnaby are still cramped.")
-  tab.press("enter")
+  tab.press_in("Let the tide turn", "enter")
   expect text(tab, "#visit, #pearls") == "Visit 2 of 12 | 13 pearls"
   expect tab.is_disabled("Bring it home") and tab.is_focused(css("#beach"))
 }
@@ -113,7 +113,7 @@ test "on a laptop, feeding moves no row, and the first result keeps the pool in 
 
   for step in ["Replay the first summer", "Start over"] { tab.click(step) }
   bring_home(tab, "Indigo Bubble")
-  expect tab.is_focused("Let the tide turn") and tab.bounding_box(css("#scene")).y >= 0.0
+  expect tab.is_focused(css(".result")) and tab.bounding_box(css("#scene")).y >= 0.0
 }
 
 test "a double click on Bring it home neither skips the show nor pays twice" {

@@ -1,5 +1,7 @@
-// Where the player is when a show ends. Its result is no reason to pull them from anywhere else.
+// Where the player is when the result opens. It mustn't pull them from anywhere else, or take a
+// press that was meant for the button before it.
 import browser
+import page { Rect }
 
 // While this is true, neither the result nor the rank takes the focus.
 pub var is_elsewhere = false
@@ -50,4 +52,17 @@ action hold_still(elements: List<Element>) {
   await next_draw()
   shifts = tops.map(((element, top)) => element.get_bounding_client_rect().top - top)
   if shifts.min_by(shift => shift.abs()) is some(shift) { window.scroll_by(0, shift) }
+}
+
+// The part of the window where clicks and taps do nothing for now.
+pub var dead_spot: Rect? = none
+
+// Call this while the button that the result is about to replace is still drawn.
+pub action deaden(button: Text) {
+  restart if running
+
+  @dead_spot = page.rect(button)
+  await next_draw()
+  await sleep(1s)
+  @dead_spot = none
 }

@@ -151,7 +151,7 @@ test "someone who has scrolled to a row of the album still has one of its cards 
 
 test "someone who stays with the show, or skips it from anywhere, is taken to the result or the rank" {
   set_time_limit(5m)
-  (visit, landing) = each((1, ".result :focus"), (12, "#rank:focus"))
+  (visit, landing) = each((1, ".result:focus"), (12, "#rank:focus"))
   tab = open_show(first_finds(Visit(visit)), :phone)
   match each("watch", "touch the pool", "look away and back", "skip from afar") {
     "touch the pool" => tab.click(css("#scene"))

@@ -15,7 +15,7 @@ live save = storage.slot(
   "summer",
   Summer(first_seed),
   from_text: summer.from_save,
-  on.outside_change: interrupt_show(),
+  on.outside_change: end_show_unasked(),
 )
 
 pub live season = @save.value
@@ -68,7 +68,11 @@ pub fn set_out(spare: ShellId?) { play(:set_out(spare)) }
 pub fn bring_home() {
   if not play(:bring_home) { return }
   Window.scroll_into_view("scene")
-  if not Window.matches_media("(prefers-reduced-motion: reduce)") { play_show() }
+  if Window.matches_media("(prefers-reduced-motion: reduce)") {
+    attention.deaden("#bring-home")
+  } else {
+    play_show()
+  }
 }
 
 pub fn keep(shell: ShellId) {
@@ -93,13 +97,17 @@ action play_show() {
     last_frame = now
   }
 
-  attention.respect()
+  end_show_unasked()
 }
 
-pub fn end_show() { play_show.stop() }
+pub fn end_show() {
+  attention.deaden("#skip")
+  play_show.stop()
+}
 
-fn interrupt_show() {
-  if play_show.running { attention.respect() }
+fn end_show_unasked() {
+  if not play_show.running { return }
+  attention.respect()
   end_show()
 }
 
@@ -141,7 +149,7 @@ fn has_history() -> Bool {
 }
 
 fn start_over(start: Start) {
-  end_show()
+  play_show.stop()
   match start {
     :new_summer => @save.set(Summer(Random.below(1_000_000)))
     :first_summer => {

@@ -46,7 +46,12 @@ pub view Beach() {
         }
       </div>
       <div class="choices">
-        <button class="primary" disabled={game.outcome is none} on.click={game.bring_home()}>
+        <button
+          id="bring-home"
+          class="primary"
+          disabled={game.outcome is none}
+          on.click={game.bring_home()}
+        >
           "Bring it home"
         </button>
         <button class="ghost" disabled={@hints_given > 1} on.click={@hints_given += 1}>

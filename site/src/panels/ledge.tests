@@ -45,7 +45,7 @@ test "a third shell is refused until a spare is let go, and the choices survive 
 test "the keyboard can keep a shell and let it go, without losing its place" {
   tab = open_tab("/")
   bring_home(tab, "Indigo Bubble")
-  tab.press("shift+tab")
+  tab.press("tab")
   tab.press("enter")
   expect kept(tab) == "Amber Bubble" and tab.is_focused("Let go of the Amber Bubble")
   tab.press("space")

@@ -1,4 +1,5 @@
 // What came of today's find.
+import page { Rect }
 import ../attention
 import ../game
 import ../rules/outcomes { Outcome }
@@ -8,7 +9,14 @@ import ./chain { Chains }
 import ./ledge { Keeping }
 
 pub view Result(outcome: Outcome, entry: Entry) {
-  <section class="panel result" aria-labelledby="result-title">
+  // The focus starts here and not on a button, since a late Enter would press that.
+  <section
+    class="panel result"
+    tabindex="-1"
+    autofocus={not attention.is_elsewhere and not game.season.is_over()}
+    aria-labelledby="result-title"
+    aria-describedby="earned aftermath"
+  >
     <header>
       <h2 id="result-title">{words.headline(entry.score.moved, outcome.has_two_chains())}</h2>
       <span id="earned" class="tag" class.gold={entry.is_perfect()}>
@@ -26,7 +34,6 @@ pub view Result(outcome: Outcome, entry: Entry) {
         <Keeping/>
         <button
           class="primary"
-          autofocus={not attention.is_elsewhere}
           aria-describedby="result-title earned aftermath"
           on.click={game.turn_tide()}
         >
@@ -34,5 +41,21 @@ pub view Result(outcome: Outcome, entry: Entry) {
         </button>
       </footer>
     }
+    if attention.dead_spot is some(spot) { <Cover spot={spot}/> }
   </section>
+}
+
+// This takes presses in place of whatever is under it, and leaves the focus alone. Without a
+// tabindex, a phone would take a tap near its edge to be for the nearest button.
+view Cover(spot: Rect) {
+  <div
+    class="cover"
+    role="presentation"
+    tabindex="-1"
+    style.left="{spot.x}px"
+    style.top="{spot.y}px"
+    style.width="{spot.width}px"
+    style.height="{spot.height}px"
+    on.mousedown={event.prevent_default()}
+  ></div>
 }

@@ -136,14 +136,14 @@ test "only that spot is dead, and only for that second" {
   start_show(tab)
   skip = tab.bounding_box("Skip")
   tab.press_in("Skip", "enter")
-  tide = tab.bounding_box("Let the tide turn")
-  expect tide.overlaps(skip)
+  tab.scroll_by(css("html"), 0.0, tab.bounding_box("Let the tide turn").y - skip.y)
+  expect tab.bounding_box("Let the tide turn").overlaps(skip)
   (delay, x, visit) = each(
     (950ms, skip.x + 5.0, "Visit 3 of 12"),
     (1050ms, skip.x + 5.0, "Visit 4 of 12"),
     (0ms, skip.x - 30.0, "Visit 4 of 12"),
   )
   wait(delay)
-  tap_at(tab, x, max(skip.y, tide.y) + 2.0)
+  tap_at(tab, x, skip.y + 10.0)
   expect text(tab, "#visit") == visit
 }
