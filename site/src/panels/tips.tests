@@ -1,6 +1,8 @@
 // What a tap shows on a touch screen.
 import test_tabs { BrowserTab, css, role, wait }
 import ../helpers { open_on_phone, text }
+import ../rules/crabs { Crab }
+import ../rules/samples
 import ../rules/summer { Summer }
 
 with test_tabs
@@ -21,4 +23,99 @@ test "a tap on a home or a move shows its tooltip, until a tap elsewhere" {
   expect tips_after_tap(tab, css(".chain li:first-child")) == "Duchess gets the Indigo Bubble"
   expect tips_after_tap(tab, role(:heading, "The family")) == ""
   expect text(tab, "#snacks") == "3 snacks left"
+}
+
+// A target for each element that has a tooltip.
+fn tipped(tab: BrowserTab) -> List<Text> {
+  var targets = List<Text>()
+  for chain in ["#first-chain", "#second-chain"] {
+    for nth in 1..=tab.count(css("{chain} li")) { targets.push(css("{chain} li:nth-child({nth})")) }
+  }
+
+  for crab in Crab.all {
+    for which in [".home:first-child", ".arrow + .home"] {
+      target = css("#member-{crab.name} {which}")
+      if tab.count(target) > 0 { targets.push(target) }
+    }
+  }
+
+  expect targets.size == tab.count(css("[data-tip]"))
+  targets
+}
+
+fn is_on_screen(tab: BrowserTab, width: Int) -> Bool {
+  box = tab.bounding_box(role(:tooltip))
+  0.0 <= box.x <= F64(width) - box.width and 0.0 <= box.y <= 664.0 - box.height
+}
+
+test "whatever a tooltip tells the mouse, a tap shows too, on the screen and changing nothing" {
+  set_time_limit(5m)
+  var season = samples.fourth_morning()
+  season.set_out(9)
+  season.choose(samples.named(season, "Rose Star Shell"))
+  tab = open_on_phone(season, width: 360)
+  tab.set_frame_rate(10)
+  for step in ["Bring it home", "Skip"][..each(0, 1, 2)] { tab.tap(step) }
+  wait(2s)
+  saved = tab.stored(:local, "summer")
+  for target in tipped(tab).reversed() {
+    tab.tap(target)
+    wait(100ms)
+    expect tab.texts(role(:tooltip)).map(tip => some(tip)) == [tab.attribute(target, "data-tip")]
+    expect is_on_screen(tab, 360)
+  }
+
+  expect tab.stored(:local, "summer") == saved
+}
+
+const home = "#member-barnaby .home:first-child"
+
+test "it outlasts a wait, a second tap and a swipe that takes its home off the screen" {
+  set_time_limit(120s)
+  tab = open_on_phone(Summer(7))
+  tab.set_frame_rate(10)
+  tip = tips_after_tap(tab, css(home))
+  expect tip.starts_with("Coral Miter") and tips_after_tap(tab, css(home)) == tip
+  wait(20s)
+  tab.finger_down(css("#member-duchess"), 20.0, 20.0)
+  tab.finger_move(css("#member-duchess"), 20.0, 340.0)
+  tab.finger_up()
+  tab.scroll_by(css("html"), 0.0, -2000.0)
+  wait(1s)
+  expect tab.bounding_box(css(home)).y > 664.0
+  expect tab.texts(role(:tooltip)) == [tip] and is_on_screen(tab, 390)
+}
+
+test "any other tap puts it away, and one on the tooltip doesn't reach the button behind it" {
+  set_time_limit(120s)
+  tab = open_on_phone(Summer(7))
+  expect tips_after_tap(tab, css(home)) != ""
+  (target, snacks) = each(
+    ("Feed Barnaby", "2 snacks left"),
+    (css(".choices:has(:disabled) .primary"), "3 snacks left"),
+    (role(:tooltip), "3 snacks left"),
+  )
+  if target == role(:tooltip) {
+    tab.scroll_by(css("html"), 0.0, -2000.0)
+    wait(1s)
+  }
+
+  tab.finger_down(target, 10.0, 10.0)
+  tab.finger_up()
+  wait(1s)
+  expect tab.count(role(:tooltip)) == 0 and text(tab, "#snacks") == snacks
+}
+
+test "a click leaves no tooltip, and the mouse or the keyboard takes over from a tap" {
+  set_time_limit(120s)
+  tab = test_tabs.open_tab("/")
+  other = css("#member-marge .home")
+  tab.click(other)
+  wait(1s)
+  expect tab.count(role(:tooltip)) == 0
+  tab.hover(css("h1"))
+  expect tips_after_tap(tab, css(home)) != ""
+  if each(false, true) { tab.hover(other) } else { tab.press_in("Feed Barnaby", "tab") }
+  wait(1s)
+  expect tab.texts(role(:tooltip)) == ["Sky Moon Snail: tight 2"]
 }
