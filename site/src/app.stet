@@ -10,6 +10,7 @@ import ./panels/farewell { Farewell }
 import ./panels/masthead { Masthead }
 import ./panels/notebook { Notebook }
 import ./panels/result { Result }
+import ./panels/tips { TappedTip }
 import ./stage/choreography
 import ./stage/poses
 import ./stage/scene { Scene }
@@ -46,6 +47,7 @@ view Page() {
     <dialog.ConfirmDialog/>
     <toasts.ToastList/>
     <tooltips.Tooltips/>
+    <TappedTip/>
   </main>
 }
 

@@ -1,4 +1,5 @@
 // What a tap shows on a touch screen.
+import json
 import test_tabs { BrowserTab, css, role, wait }
 import ../helpers { open_on_phone, text }
 import ../rules/crabs { Crab }
@@ -70,15 +71,15 @@ test "whatever a tooltip tells the mouse, a tap shows too, on the screen and cha
 
 const home = "#member-barnaby .home:first-child"
 
-test "it outlasts a wait, a second tap and a swipe that takes its home off the screen" {
+test "it outlasts a wait, a second tap, a swipe and a scroll that takes its home off the screen" {
   set_time_limit(120s)
   tab = open_on_phone(Summer(7))
   tab.set_frame_rate(10)
   tip = tips_after_tap(tab, css(home))
   expect tip.starts_with("Coral Miter") and tips_after_tap(tab, css(home)) == tip
   wait(20s)
-  tab.finger_down(css("#member-duchess"), 20.0, 20.0)
-  tab.finger_move(css("#member-duchess"), 20.0, 340.0)
+  tab.finger_down(css("#member-barnaby"), 20.0, 20.0)
+  tab.finger_move(css("#member-barnaby"), 20.0, -100.0)
   tab.finger_up()
   tab.scroll_by(css("html"), 0.0, -2000.0)
   wait(1s)
@@ -86,24 +87,38 @@ test "it outlasts a wait, a second tap and a swipe that takes its home off the s
   expect tab.texts(role(:tooltip)) == [tip] and is_on_screen(tab, 390)
 }
 
-test "any other tap puts it away, and one on the tooltip doesn't reach the button behind it" {
+test "a tap on a button puts it away, even if that's disabled" {
   set_time_limit(120s)
   tab = open_on_phone(Summer(7))
   expect tips_after_tap(tab, css(home)) != ""
-  (target, snacks) = each(
-    ("Feed Barnaby", "2 snacks left"),
-    (css(".choices:has(:disabled) .primary"), "3 snacks left"),
-    (role(:tooltip), "3 snacks left"),
-  )
-  if target == role(:tooltip) {
-    tab.scroll_by(css("html"), 0.0, -2000.0)
-    wait(1s)
-  }
-
+  (target, snacks) = each(("Feed Barnaby", "2 snacks left"), (css(".choices"), "3 snacks left"))
   tab.finger_down(target, 10.0, 10.0)
   tab.finger_up()
   wait(1s)
   expect tab.count(role(:tooltip)) == 0 and text(tab, "#snacks") == snacks
+}
+
+test "so does a tap on the tooltip, which doesn't reach the button behind it" {
+  set_time_limit(120s)
+  tab = open_on_phone(samples.first_finds(1))
+  expect tips_after_tap(tab, css(home)) != ""
+  tab.scroll_by(css("html"), 0.0, tab.bounding_box("Bring it home").y - 625.0)
+  wait(1s)
+  expect tab.bounding_box(role(:tooltip)).overlaps(tab.bounding_box("Bring it home"))
+  planning = tab.stored(:local, "summer")
+  tab.tap(role(:tooltip))
+  expect tab.count(role(:tooltip)) == 0 and tab.stored(:local, "summer") == planning
+}
+
+test "a tap on a move that the tooltip covers shows that move's" {
+  set_time_limit(120s)
+  tab = open_on_phone(samples.first_finds(1), width: 360)
+  expect tips_after_tap(tab, css(".chain li:first-child")) == "Duchess gets the Indigo Bubble"
+  (tip, juno) = (tab.bounding_box(role(:tooltip)), tab.bounding_box(css(".chain li:nth-child(6)")))
+  tab.finger_down(role(:tooltip), juno.x + 20.0 - tip.x, juno.y + 10.0 - tip.y)
+  tab.finger_up()
+  wait(1s)
+  expect tab.texts(role(:tooltip)) == ["Juno gets the Violet Star Shell"]
 }
 
 test "a click leaves no tooltip, and the mouse or the keyboard takes over from a tap" {
@@ -115,7 +130,27 @@ test "a click leaves no tooltip, and the mouse or the keyboard takes over from a
   expect tab.count(role(:tooltip)) == 0
   tab.hover(css("h1"))
   expect tips_after_tap(tab, css(home)) != ""
-  if each(false, true) { tab.hover(other) } else { tab.press_in("Feed Barnaby", "tab") }
+  if each(false, true) {
+    // Chromium may still have :hover on what was tapped during a mouse's first move.
+    tab.point_at(other, 10.0, 10.0)
+    wait(100ms)
+    tab.hover(other)
+  } else {
+    tab.press_in("Feed Barnaby", "tab")
+  }
+
   wait(1s)
   expect tab.texts(role(:tooltip)) == ["Sky Moon Snail: tight 2"]
+}
+
+test "it goes when its move does, or when another tab changes what it would say" {
+  set_time_limit(120s)
+  var season = samples.first_finds(1)
+  tab = open_on_phone(season)
+  expect tips_after_tap(tab, css(each(home, ".chain li:first-child"))) != ""
+  for _ in 0..3 { season.feed(:barnaby) }
+  season.choose(season.finds[2])
+  tab.store(:local, "summer", json.encode(season))
+  wait(1s)
+  expect tab.count(role(:tooltip)) == 0
 }
