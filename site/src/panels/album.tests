@@ -74,6 +74,26 @@ fn play(tab: BrowserTab, shells: [Str]) {
   }
 }
 
+test "a leftover, or a spare that's let go, is left over until it's kept or the tide turns" {
+  tab = open_tab("/")
+  bring_home(tab, "Indigo Bubble")
+  expect card(tab, "Amber Bubble", ".whereabouts") == "Left over"
+  tab.reload()
+  expect card(tab, "Amber Bubble", ".whereabouts") == "Left over"
+  tab.click("Keep the Amber Bubble")
+  expect card(tab, "Amber Bubble", ".whereabouts") == "On the ledge"
+
+  tab.click("Let the tide turn")
+  bring_home(tab, "Rose Turban")
+  tab.click("Let go of the Amber Bubble")
+  expect card(tab, "Amber Bubble", ".whereabouts") == "Left over"
+  expect card(tab, "Sky Moon Snail", ".whereabouts") == "Left over"
+  expect text(tab, "#aftermath").ends_with("The tide takes the Sky Moon Snail and Amber Bubble.")
+  tab.click("Let the tide turn")
+  expect card(tab, "Amber Bubble", ".whereabouts") == "Out with the tide"
+  expect card(tab, "Sky Moon Snail", ".whereabouts") == "Washed back up"
+}
+
 const first_three = ["Indigo Bubble", "Rose Turban", "Rose Wentletrap"]
 const new_on_visit_four = "Indigo Miter, Rose Star Shell, Amber Moon Snail"
 
