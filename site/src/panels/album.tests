@@ -2,7 +2,7 @@ import json
 import test_tabs { BrowserTab, css, open_tab }
 import ../helpers { bring_home, open_at, text }
 import ../rules/samples { third_evening }
-import ../rules/summer { Summer }
+import ../rules/summer { Summer, Visit }
 
 with test_tabs
 
@@ -92,6 +92,48 @@ test "a leftover, or a spare that's let go, is left over until it's kept or the 
   tab.click("Let the tide turn")
   expect card(tab, "Amber Bubble", ".whereabouts") == "Out with the tide"
   expect card(tab, "Sky Moon Snail", ".whereabouts") == "Washed back up"
+}
+
+// Where a shell is, by the rules alone.
+fn true_whereabouts(season: Summer, id: Size) -> Text {
+  if season.pool().resident(id) is some(crab) { return "Home to {crab.title}" }
+  if season.keepable().has(id) {
+    return if season.ledge.has(id) { "On the ledge" } else { "Left over" }
+  }
+
+  if season.finds.has(id) and not season.is_settled() {
+    "Washed back up"
+  } else {
+    "Out with the tide"
+  }
+}
+
+test "every card says where its shell is, while planning and whatever is then kept or let go" (
+  seed: u8,
+  days: [samples.Day; 12],
+  visit: Visit,
+  is_home: Bool,
+  keeps: [Bool; 4],
+) {
+  set_time_limit(5m)
+  var season = samples.planned_summer(seed, days, visit)
+  if is_home { expect season.bring_home() }
+  for i, loose in season.keepable() {
+    if keeps[i] { _ = season.keep(loose) } else { season.let_go(loose) }
+  }
+
+  expect open_at(season).texts(css(".whereabouts"))
+    == heirlooms.album(season.pool()).map(heirloom => true_whereabouts(season, heirloom.id))
+}
+
+test "while the show plays, no card says yet that a leftover is left over, or that it has gone" {
+  var season = samples.keeping_all(Visit(each(1..=12)))
+  tab = open_at(season)
+  tab.click("Bring it home")
+  expect season.bring_home() and tab.is_visible("Skip")
+  for id in season.keepable() {
+    expect text(tab, "#heirloom-{id} .whereabouts") is not "Out with the tide" | "Left over"
+  }
 }
 
 const first_three = ["Indigo Bubble", "Rose Turban", "Rose Wentletrap"]
