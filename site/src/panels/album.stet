@@ -27,8 +27,8 @@ pub view Album() {
 fn whereabouts(id: ShellId) -> Text {
   if game.family.resident(id) is some(crab) { return "Home to {crab.title}" }
   if game.ledge.has(id) { return "On the ledge" }
-  is_ashore = game.season.finds.has(id) and game.log.size < game.season.visit
-  if is_ashore { "Washed back up" } else { "Out with the tide" }
+  if game.season.finds.has(id) and game.log.size < game.season.visit { return "Washed back up" }
+  if game.season.unkept().has(id) { "Left over" } else { "Out with the tide" }
 }
 
 // As things stand. The tide goes by how they are once it has turned and the crabs have grown.

@@ -13,7 +13,7 @@ test "each shell lists its tenants, and finds that stayed on the beach aren't ke
   expect text(tab, "#heirloom-2 :is(.tag, h3, .whereabouts, li)")
     == "2 crabs | Sky Moon Snail | Home to Otis | Marge until visit 1 | Otis since visit 1"
   expect text(tab, "#heirloom-8 :is(h3, .whereabouts, li)")
-    == "Amber Bubble | Out with the tide | Pip until visit 1"
+    == "Amber Bubble | Left over | Pip until visit 1"
   expect text(tab, "#heritage") == "The Sky Moon Snail has now housed Marge and Otis."
 
   titles = tab.texts(css(".album h3"))

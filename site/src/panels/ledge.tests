@@ -36,7 +36,7 @@ test "a third shell is refused until a spare is let go, and the choices survive 
   expect kept(tab) == "Indigo Bubble | Sky Moon Snail"
   expect text(tab, "#aftermath").ends_with("The tide takes the Amber Bubble.")
   expect text(tab, "#pearls, #earned") == "32 pearls | 4 of 17 possible pearls"
-  expect text(tab, "#heirloom-8 .whereabouts") == "Out with the tide"
+  expect text(tab, "#heirloom-8 .whereabouts") == "Left over"
   tab.click("Let the tide turn")
   expect text(tab, ".find strong") == "Indigo Miter | Rose Star Shell | Amber Moon Snail"
   expect tab.stored(:local, "summer") == json.encode(fourth_morning())
