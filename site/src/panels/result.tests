@@ -159,3 +159,23 @@ test "the last result says what's left over, and so does its card" {
   expect text(tab, "#heirloom-{samples.named(season, "Coral Miter")} .whereabouts") == "Left over"
   expect text(tab, "#pearls, #rank:focus") == "122 pearls | Beachcomber"
 }
+
+test "a result speaks of the tide if one is to come, and otherwise names what's left over" {
+  set_time_limit(5m)
+
+  // Visit 11's leftover is kept and set out, which leaves two shells over with seeds 1 and 5.
+  var days = [samples.Day { snacks: [none; 3], pick: 0 }; 12]
+  days[11].keeps = [true; 4]
+  var season = samples.planned_summer(each(0..6), days, each(1, 11, 12))
+  expect season.bring_home()
+  tab = open_at(season)
+  titles = season.unkept().map(id => season.pool().shells[id].title())
+  ending = match (season.is_tide_to_come(), titles.size) {
+    (true, _) => "The tide takes the {titles.join(" and ")}."
+    (false, 1) => "The {titles[0]} is left over."
+    else => "The {titles[0]} and {titles[1]} are left over."
+  }
+
+  expect text(tab, "#aftermath").ends_with(". {ending}")
+  expect text(tab, ".result, .farewell, .family").contains("tide") == season.is_tide_to_come()
+}
