@@ -41,7 +41,7 @@ fn listing(items: [Text]) -> Text {
 
 pub fn names(family: [Crab]) -> Text { listing(family.map(crab => "{crab.title}")) }
 
-pub fn shell_names(pool: Pool, shells: [ShellId]) -> Text {
+fn shell_names(pool: Pool, shells: [ShellId]) -> Text {
   listing(shells.map(shell => pool.shells[shell].title()))
 }
 
@@ -86,7 +86,13 @@ pub table headline(moved: Size, has_two_chains: Bool) -> Text {
   _ | true  => "{moved} moved in two chains!"
 }
 
-pub fn aftermath(outcome: Outcome, unkept: [ShellId]) -> Text {
+pub fn left_over(outcome: Outcome) -> Text {
+  leftovers = outcome.leftovers()
+  verb = if leftovers.size == 1 { "is" } else { "are" }
+  "The {shell_names(outcome.after(), leftovers)} {verb} left over."
+}
+
+pub fn aftermath(outcome: Outcome, unkept: [ShellId], is_tide_to_come: Bool) -> Text {
   cramped = Crab.all.filter(crab => not outcome.after().opinion_of_home(crab).fit.is_comfy)
   comfort = match cramped.size {
     0 => "Everyone has room."
@@ -94,6 +100,7 @@ pub fn aftermath(outcome: Outcome, unkept: [ShellId]) -> Text {
     else => "{names(cramped)} are still cramped."
   }
 
+  if not is_tide_to_come { return "{comfort} {left_over(outcome)}" }
   taken = if unkept.is_empty() { "nothing" } else { "the {shell_names(outcome.after(), unkept)}" }
   "{comfort} The tide takes {taken}."
 }

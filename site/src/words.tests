@@ -24,7 +24,7 @@ test "one cramped crab is named, and a shell with its first tenant isn't yet an 
   family.grow(:pip, 1)
   find = family.add_shell(shell(71, species: :miter))
   outcome = outcomes.run(family, find, none, 1)
-  expect aftermath(outcome, outcome.leftovers())
+  expect aftermath(outcome, outcome.leftovers(), true)
     == "Pip is still cramped. The tide takes the Amber Whelk."
   expect outcome.has_moved(:marge) and heritage(outcome) is none
 }

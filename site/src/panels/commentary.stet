@@ -26,7 +26,7 @@ fn caption(act: Act, outcome: Outcome) -> Text {
     (:rushing, some(crab)) => "{crab.title} goes first!"
     _ if outcome.second is some(second) => spare_caption(act, outcome, second)
     (_, none) => "Nobody wants it."
-    else => leftover_caption(outcome)
+    else => words.left_over(outcome)
   }
 }
 
@@ -39,14 +39,8 @@ fn spare_caption(act: Act, outcome: Outcome, second: Exchange) -> Text {
     (:rushing_again, some(crab)) => "{crab.title} takes the spare!"
     (:cheering, none) => "Nobody wants the spare."
     _ if second.leftover == second.find => "The {spare} goes back on the ledge."
-    else => leftover_caption(outcome)
+    else => words.left_over(outcome)
   }
-}
-
-fn leftover_caption(outcome: Outcome) -> Text {
-  leftovers = outcome.leftovers()
-  verb = if leftovers.size == 1 { "is" } else { "are" }
-  "The {words.shell_names(outcome.after(), leftovers)} {verb} left over."
 }
 
 pub view Commentary(outcome: Outcome, cue: Cue) {
