@@ -11,7 +11,8 @@ pub fn reset() { @is_elsewhere = false }
 // Call this when a show ends without being skipped, before the page is drawn again.
 pub fn respect() {
   focused = focus_outside_show()
-  @is_elsewhere = focused is not none or not is_in_sight(document.element(".shore"))
+  is_show_in_sight = document.query_selector_all("#scene, .commentary > header").any(is_in_sight)
+  @is_elsewhere = focused is not none or not is_show_in_sight
   if @is_elsewhere { hold_still(landmarks(focused)) }
 }
 

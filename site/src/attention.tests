@@ -1,4 +1,5 @@
 // Where the end of a show leaves the player.
+import json
 import random
 import test_tabs { BrowserTab, css, wait }
 import ./helpers { open_at, start_show, text, watch_show }
@@ -170,4 +171,32 @@ test "someone who stays with the show, or skips it from anywhere, is taken to th
   if tab.is_visible("Skip") { watch_show(tab) }
   wait(500ms)
   expect is_in_view(tab, css(landing), Screen.phone.height)
+}
+
+test "in a wide window, the foot of the show's panel doesn't count as the show" {
+  set_time_limit(120s)
+  tab = open_show(first_finds(1), :laptop)
+  panel = tab.bounding_box(css(".commentary"))
+  tab.scroll_by(css("html"), 0.0, panel.y + panel.height - 60.0)
+  wait(500ms)
+  top = tab.bounding_box(css("#chapters")).y
+  interrupt_show(tab)
+  wait(500ms)
+  expect (tab.bounding_box(css("#chapters")).y - top).abs() < 2.0
+  expect not tab.is_focused(css(".result"))
+}
+
+test "being left alone after one show doesn't carry over to the next" {
+  set_time_limit(120s)
+  tab = open_show(first_finds(1), :laptop)
+  tab.focus("Logbook")
+  if each(false, true) {
+    interrupt_show(tab)
+    tab.press_in("Let the tide turn", "enter")
+  } else {
+    tab.store(:local, "summer", json.encode(first_finds(2)))
+  }
+
+  helpers.bring_home(tab, "Rose Turban")
+  expect tab.is_focused(css(".result"))
 }
