@@ -22,6 +22,17 @@ test "each shell lists its tenants, and finds that stayed on the beach aren't ke
   expect titles[5..] == ["Jade Turban", "Coral Miter", "Amber Crown", "Amber Bubble", "Sky Miter"]
 }
 
+test "a whole summer's album has 21 cards, starting with the shell that has housed the most" {
+  tab = open_at(samples.first_finds(12))
+  bring_home(tab, "Amber Murex")
+  expect tab.texts(css(".album h3")) == [
+    "Indigo Bubble", "Jade Turban", "Coral Miter", "Violet Star Shell", "Jade Murex",
+    "Lemon Wentletrap", "Rose Wentletrap", "Sky Moon Snail", "Amber Crown", "Indigo Whelk",
+    "Rose Conch", "Indigo Miter", "Indigo Murex", "Violet Nerite", "Jade Nerite", "Sky Murex",
+    "Amber Bubble", "Amber Auger", "Lemon Crown", "Jade Whelk", "Amber Murex",
+  ]
+}
+
 test "a shell that washes back up keeps its tenants, and gains another" {
   tab = open_tab("/")
   while tab.count(css(".find")) < 4 {
@@ -134,6 +145,18 @@ test "while the show plays, no card says yet that a leftover is left over, or th
   for id in season.keepable() {
     expect text(tab, "#heirloom-{id} .whereabouts") is not "Out with the tide" | "Left over"
   }
+}
+
+test "a find gets its card, and a castoff leaves the beach, only when the show is over" {
+  tab = open_at(samples.after_visits([
+    ("Indigo Bubble", none), ("Rose Turban", none), ("Rose Wentletrap", none),
+  ]))
+  for step in ["Rose Star Shell", "Bring it home"] { tab.click(step) }
+  expect tab.count(css(".album article")) == 12
+  expect card(tab, "Sky Moon Snail", ".whereabouts") == "Washed back up"
+  tab.click("Skip")
+  expect tab.count(css(".album article")) == 13
+  expect card(tab, "Sky Moon Snail", ".whereabouts") == "Out with the tide"
 }
 
 const first_three = ["Indigo Bubble", "Rose Turban", "Rose Wentletrap"]

@@ -1,6 +1,7 @@
 import test_tabs { BrowserTab, becomes_true, css, open_tab, wait }
 import ../helpers { shell_drawn_on, text }
 import ../rules/samples
+import ../rules/summer
 
 with test_tabs
 
@@ -78,6 +79,18 @@ test "the sound is off until it's asked for, and the show plays through with it 
   tab.click("Sound")
   wait(14s)
   expect tab.attribute("Sound", "aria-pressed") == "true" and text(tab, "#pearls") == "13 pearls"
+}
+
+test "each visit's show has the next field note, and the seventh has the first again" {
+  (visit, opening) = each(
+    (1, "Wild hermit crabs really do line up by size"),
+    (2, "A hermit crab can't grow a shell"),
+    (6, "Some hermit crabs keep anemones"),
+    (7, "Wild hermit crabs really do line up by size"),
+  )
+  tab = helpers.open_at(samples.first_finds(summer.Visit(visit)))
+  tab.click("Bring it home")
+  expect text(tab, ".commentary > p").starts_with("Field note. {opening}")
 }
 
 test "the caption says so if nobody wants the find" {

@@ -37,6 +37,19 @@ test "a crab can be fed in the picture, by its body or its shell, until the snac
   expect tab.is_visible("That's all three snacks. Undo one to feed someone else.")
 }
 
+test "on a phone, the message that the snacks have run out is wholly above the forecast's bar" {
+  set_time_limit(120s)
+  tab = open_tab("/")
+  tab.resize(390, 664)
+  for step in ["Indigo Bubble", "Feed Pip", "Feed Pip", "Feed Pip"] { tab.click(step) }
+  tab.click(css("[data-crab=Pip] .name"))
+  test_tabs.wait(1s)
+  expect tab.is_visible("That's all three snacks. Undo one to feed someone else.")
+  expect text(tab, "#tally") == "Forecast: 15 of 18 possible pearls"
+  message = tab.bounding_box(css(".toast"))
+  expect 0.0 <= message.y and message.y + message.height <= tab.bounding_box(css("#tally")).y
+}
+
 test "feeding ends when the find comes home, and starts afresh after the tide" {
   tab = open_tab("/")
   tab.click("Feed Pip")

@@ -123,6 +123,16 @@ test "a new summer forgets a show that's playing, and a hint" {
   expect text(tab, "#hint") == ""
 }
 
+test "a new summer leaves the logbook open, and a replay goes back to the heirlooms" {
+  tab = open_tab("/")
+  bring_home(tab, "Indigo Bubble")
+  for step in ["Logbook", "New summer", "Start over"] { tab.click(step) }
+  expect text(tab, "[role=tab][aria-selected=true]") == "Logbook"
+  expect tab.is_visible("Bring a shell home, and the visit will be written up here.")
+  tab.click(replay)
+  expect text(tab, "[role=tab][aria-selected=true]") == "Heirlooms"
+}
+
 test "the first summer is replayed only after a yes, and then goes as it did before" {
   tab = open_tab("/")
   bring_home(tab, "Sky Miter")

@@ -1,4 +1,4 @@
-import test_tabs { open_tab }
+import test_tabs { css, open_tab }
 import ../helpers { text }
 
 test "the guide gives the hearts for each fit, and Escape closes it" with test_tabs {
@@ -7,6 +7,18 @@ test "the guide gives the hearts for each fit, and Escape closes it" with test_t
   expect text(tab, ".fits .comfy") == "♥6 snug 0 to 3 mm to spare | ♥4 roomy 4 to 6 mm to spare"
   tab.press("escape")
   expect text(tab, ".fits .comfy") == ""
+}
+
+test "the guide lists the five fits, from the tightest up" with test_tabs {
+  tab = open_tab("/")
+  tab.click("How to play")
+  expect tab.texts(css(".fits li")) == [
+    "♥0 bursting 3 mm or more too small",
+    "♥2 tight 1 or 2 mm too small",
+    "♥6 snug 0 to 3 mm to spare",
+    "♥4 roomy 4 to 6 mm to spare",
+    "♥0 too big 7 mm or more to spare",
+  ]
 }
 
 test "the guide lists the pearls that each rank takes" with test_tabs {
