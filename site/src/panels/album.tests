@@ -1,7 +1,7 @@
 import json
 import test_tabs { BrowserTab, css, open_tab }
 import ../helpers { bring_home, open_at, text }
-import ../rules/samples { third_evening }
+import ../rules/samples { first_three, third_evening }
 import ../rules/summer { Summer, Visit }
 
 with test_tabs
@@ -49,14 +49,7 @@ test "a shell that washes back up keeps its tenants, and gains another" {
 }
 
 test "a castoff that's left on the beach goes out with the tide again" {
-  var season = Summer(7)
-  for find in [11, 14] {
-    season.choose(Size(find))
-    expect season.bring_home() and season.turn_tide()
-  }
-
-  tab = open_tab("/")
-  tab.store(:local, "summer", json.encode(season))
+  tab = open_at(samples.after_finds(["Sky Miter", "Amber Wentletrap"]))
   expect text(tab, "#heirloom-1 .whereabouts") == "Washed back up"
   bring_home(tab, "Jade Star Shell")
   expect text(tab, "#heirloom-1 .whereabouts") == "Out with the tide"
@@ -129,10 +122,7 @@ test "every card says where its shell is, while planning and whatever is then ke
   set_time_limit(5m)
   var season = samples.planned_summer(seed, days, visit)
   if is_home { expect season.bring_home() }
-  for i, loose in season.keepable() {
-    if keeps[i] { _ = season.keep(loose) } else { season.let_go(loose) }
-  }
-
+  samples.sort_out_ledge(edit season, keeps)
   expect open_at(season).texts(css(".whereabouts"))
     == heirlooms.album(season.pool()).map(heirloom => true_whereabouts(season, heirloom.id))
 }
@@ -148,9 +138,7 @@ test "while the show plays, no card says yet that a leftover is left over, or th
 }
 
 test "a find gets its card, and a castoff leaves the beach, only when the show is over" {
-  tab = open_at(samples.after_visits([
-    ("Indigo Bubble", none), ("Rose Turban", none), ("Rose Wentletrap", none),
-  ]))
+  tab = open_at(samples.after_finds(first_three))
   for step in ["Rose Star Shell", "Bring it home"] { tab.click(step) }
   expect tab.count(css(".album article")) == 12
   expect card(tab, "Sky Moon Snail", ".whereabouts") == "Washed back up"
@@ -159,7 +147,6 @@ test "a find gets its card, and a castoff leaves the beach, only when the show i
   expect card(tab, "Sky Moon Snail", ".whereabouts") == "Out with the tide"
 }
 
-const first_three = ["Indigo Bubble", "Rose Turban", "Rose Wentletrap"]
 const new_on_visit_four = "Indigo Miter, Rose Star Shell, Amber Moon Snail"
 
 test "the shell that's asked for washes back up, and the next tide chooses for itself" {
@@ -220,8 +207,7 @@ test "a request that's made while planning is for the next visit, and the shell 
 }
 
 test "the shell that was asked for counts in the possible pearls and the hints" {
-  var season = samples.planned_summer(18, [samples.Day { snacks: [none; 3], pick: 0 }; 12], 5)
-  expect season.bring_home()
+  var season = samples.brought_home(samples.first_finds(5, seed: 18))
   tab = open_at(season)
   ask_for(tab, "Coral Miter")
   for step in ["Let the tide turn", "Hint"] { tab.click(step) }
@@ -255,7 +241,7 @@ test "a request that can't be granted is explained on its card, and on the beach
 }
 
 test "the card follows a shell that's asked for as it's left over, kept and let go" {
-  tab = open_at(samples.after_visits([("Indigo Bubble", none), ("Rose Turban", none)]))
+  tab = open_at(samples.after_finds(first_three[..2]))
   ask_for(tab, "Indigo Bubble")
   expect text(tab, "#prospects") == "The tide can't bring it while Duchess lives in it."
   bring_home(tab, "Rose Wentletrap")
@@ -294,11 +280,9 @@ test "starting over clears the request" {
   expect asked(tab) == ""
 }
 
-const unasked_save: [u8] = embed "../rules/golden/before_requests.json"
-
 test "an older save loads with no request" {
   tab = open_tab("/")
-  tab.store(:local, "summer", unasked_save.utf8_lossy())
+  tab.store(:local, "summer", samples.save_before_requests)
   tab.reload()
   expect text(tab, "#visit") == "Visit 4 of 12" and asked(tab) == ""
 }
@@ -318,7 +302,7 @@ test "two tabs have one request between them, and the tide heeds the later" {
 
 test "on visit 12 no shell can be asked for, and the album says why" {
   why = "No shell can be asked for, since no tide is to come after the last visit."
-  tab = open_at(samples.planned_summer(7, [samples.Day { snacks: [none; 3], pick: 0 }; 12], 11))
+  tab = open_at(samples.first_finds(11))
   bring_home(tab, css(".find:first-child input"))
   expect tab.count(css(".album button")) == tab.count(css(".album article"))
   expect not tab.is_visible(why)

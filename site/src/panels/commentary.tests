@@ -135,9 +135,7 @@ test "the captions say so if nobody wants the find or the spare" {
 
 test "a spare comes down after the first rush and starts its own, with no second inspection" {
   set_time_limit(120s)
-  var season = samples.fourth_morning()
-  season.set_out(9)
-  season.choose(samples.named(season, "Rose Star Shell"))
+  season = samples.two_chain_plan()
   expect captions(season.outcome() else panic("a find was chosen"))[1..] == [
     "Everyone has a look, and an opinion.",
     "They line up by size…",

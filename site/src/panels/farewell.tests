@@ -1,6 +1,7 @@
 import json
 import test_tabs { BrowserTab, css, open_tab }
-import ../helpers { bring_home, play_summer, text }
+import ../helpers { bring_home, open_at, play_summer, text }
+import ../rules/samples { first_finds }
 import ../rules/summer { Summer }
 
 with test_tabs
@@ -57,21 +58,8 @@ test "a summer that's under way is only given up after a question" {
   expect text(tab, ".find strong") != "Indigo Bubble | Indigo Conch | Sky Miter"
 }
 
-// The first summer on the morning of its last visit, with the first find brought home every time.
-fn last_morning() -> Text {
-  var season = Summer(7)
-  for _ in 1..12 {
-    season.choose(season.finds[0])
-    expect season.bring_home() and season.turn_tide()
-  }
-
-  json.encode(season)
-}
-
 test "a summer is only given up after a question, even during its last show or once it's over" {
-  tab = open_tab("/")
-  tab.store(:local, "summer", last_morning())
-  tab.click(css(".find:first-child input"))
+  tab = open_at(first_finds(12))
   tab.click("Bring it home")
   played = tab.stored(:local, "summer")
   (is_skipped, button) = each(
@@ -91,11 +79,12 @@ test "a summer is only given up after a question, even during its last show or o
 
 test "a tab that hasn't heard of another's summer still asks before erasing it" {
   tab = open_tab("/")
-  tab.store(:local, "summer", last_morning(), is_heard: false)
+  unheard = json.encode(first_finds(12))
+  tab.store(:local, "summer", unheard, is_heard: false)
   (button, question) =
     each(("New summer", "Start a new summer?"), (replay, "Replay the first summer?"))
   tab.click(button)
-  expect tab.stored(:local, "summer") == last_morning()
+  expect tab.stored(:local, "summer") == unheard
   expect tab.is_visible(question)
 }
 
@@ -173,7 +162,7 @@ test "with no find home, a replay starts at once, and looks just as it does to a
 test "the summing-up offers a replay too" {
   tab = open_tab("/")
   newcomer = tab.screen()
-  tab.store(:local, "summer", last_morning())
+  tab.store(:local, "summer", json.encode(first_finds(12)))
   bring_home(tab, css(".find:first-child input"))
   tab.click(css(".farewell button", text: replay))
   tab.click("Start over")
@@ -182,9 +171,7 @@ test "the summing-up offers a replay too" {
 
 // A finished summer, whose earlier scores have been edited to come to this many pearls.
 fn summer_worth(pearls: Int) -> Text {
-  var season = summer.from_save(last_morning()) else panic("it was refused")
-  season.choose(season.finds[0])
-  expect season.bring_home()
+  season = samples.brought_home(first_finds(12))
   var entries = List<Text>(), owed = pearls - season.log[11].score.pearls()
   for entry in season.log[..11] {
     share = min(owed, 18)

@@ -110,9 +110,7 @@ test "the possible pearls and the hints take in the spares" {
   bring_home(tab, "Indigo Miter")
   expect text(tab, "#earned") == "★ 18 of 18 possible pearls"
 
-  bare = samples.after_visits([
-    ("Indigo Bubble", none), ("Rose Turban", none), ("Rose Wentletrap", none),
-  ])
+  bare = samples.after_finds(samples.first_three)
   expect bare.best().pearls == 12
 }
 
@@ -143,7 +141,7 @@ test "two chains come true, count a crab once, and leave two shells to choose fr
 }
 
 test "a find that nobody wanted can be kept and set out, and the reasons take it in" {
-  tab = open_at(samples.after_visits([("Sky Miter", none), ("Amber Auger", none)]))
+  tab = open_at(samples.after_finds(["Sky Miter", "Amber Auger"]))
   bring_home(tab, "Amber Miter")
   tab.click("Keep the Amber Miter")
   tab.click("Let the tide turn")
@@ -162,10 +160,7 @@ test "a find that nobody wanted can be kept and set out, and the reasons take it
 }
 
 test "two tabs can't both fill the ledge's last place" {
-  var season = fourth_morning()
-  season.set_out(9)
-  season.choose(samples.named(season, "Rose Star Shell"))
-  expect season.bring_home()
+  var season = samples.brought_home(samples.two_chain_plan())
   tab = open_at(season)
   expect season.keep(samples.named(season, "Rose Conch"))
   tab.store(:local, "summer", json.encode(season), is_heard: false)
@@ -174,23 +169,14 @@ test "two tabs can't both fill the ledge's last place" {
 }
 
 test "there's nothing to keep after visit 12" {
-  tab = open_at(
-    samples.planned_summer(
-      7,
-      [samples.Day { snacks: [none; 3], pick: 0, keeps: [true; 4] }; 12],
-      12,
-    )
-  )
+  tab = open_at(samples.keeping_all(12))
   bring_home(tab, css(".find:first-child input"))
   expect tab.is_visible(css(".result")) and tab.count(css(".keeping")) == 0
 }
 
-// The page wrote this before there was a ledge, just after the Indigo Bubble came home.
-const old_save: [u8] = embed "../rules/golden/before_the_ledge.json"
-
 test "an older save loads with a bare ledge, and a replay leaves it bare again" {
   tab = open_tab("/")
-  tab.store(:local, "summer", old_save.utf8_lossy())
+  tab.store(:local, "summer", samples.save_before_the_ledge)
   tab.reload()
   expect text(tab, "#pearls") == "17 pearls" and kept(tab) == ""
   tab.click("Keep the Amber Bubble")
@@ -205,8 +191,8 @@ test "a save with a third spare, the same one twice, a home or a find is refused
   warning = "Your saved summer couldn't be read, so this is a fresh one."
   tab = open_at(fourth_morning())
   expect text(tab, "#visit") == "Visit 4 of 12" and not tab.is_visible(warning)
-  damage = each("[2,9,8]", "[2,2]", "[2,0]", "[2,18]")
-  tab.store(:local, "summer", json.encode(fourth_morning()).replace("[2,9]", damage))
+  damage = samples.impossible_ledges()[each(0..5)]
+  tab.store(:local, "summer", json.encode(fourth_morning()).replace(samples.fourth_ledge(), damage))
   tab.reload()
   expect text(tab, "#visit") == "Visit 1 of 12" and tab.is_visible(warning)
 }

@@ -15,9 +15,7 @@ test "a visit is written up, and marked in the calendar, only when its show is o
 }
 
 test "a press on a heading sorts the visits, and a second reverses them" {
-  tab = open_at(samples.after_visits([
-    ("Indigo Bubble", none), ("Rose Turban", none), ("Rose Wentletrap", none),
-  ]))
+  tab = open_at(samples.after_finds(samples.first_three))
   tab.click("Logbook")
   expect text(tab, "tbody tr > :nth-child(6)") == "17 | 11 | 4"
   for visits in ["3 | 2 | 1", "1 | 2 | 3"] {

@@ -164,7 +164,7 @@ test "a result speaks of the tide if one is to come, and otherwise names what's 
   set_time_limit(5m)
 
   // Visit 11's leftover is kept and set out, which leaves two shells over with seeds 1 and 5.
-  var days = [samples.Day { snacks: [none; 3], pick: 0 }; 12]
+  var days = [samples.plain_day; 12]
   days[11].keeps = [true; 4]
   var season = samples.planned_summer(each(0..6), days, each(1, 11, 12))
   expect season.bring_home()

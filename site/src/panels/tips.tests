@@ -51,9 +51,7 @@ fn is_on_screen(tab: BrowserTab, width: Int) -> Bool {
 
 test "whatever a tooltip tells the mouse, a tap shows too, on the screen and changing nothing" {
   set_time_limit(5m)
-  var season = samples.fourth_morning()
-  season.set_out(9)
-  season.choose(samples.named(season, "Rose Star Shell"))
+  season = samples.two_chain_plan()
   tab = open_on_phone(season, width: 360)
   tab.set_frame_rate(10)
   for step in ["Bring it home", "Skip"][..each(0, 1, 2)] { tab.tap(step) }

@@ -1,6 +1,7 @@
-// Pools and summers for the tests of the rules.
+// The pools, summers and saves that the tests start from.
+import arrays
 import ./crabs { Crab }
-import ./pool { Pool }
+import ./pool { Pool, ShellId }
 import ./shells { Shell, Species }
 import ./summer { Summer, Visit }
 
@@ -39,12 +40,38 @@ pub fn crowded_pool(lodgers: [Lodger; 9]) -> Pool {
   Pool(sizes, homes)
 }
 
+// A visit's choices. The numbers are taken modulo what's on offer, so that any Day can be played.
 pub data Day {
   snacks: [Crab?; 3],
   pick: u8,
   spare: u8 = 0,
+  // Which of the previous evening's shells are kept.
   keeps: [Bool; 4] = [false; 4],
   request: u8? = none,
+}
+
+// The first find is chosen, and nothing is fed, kept or asked for.
+pub const plain_day = Day { snacks: [none; 3], pick: 0 }
+
+// The glutton gets any snacks that the day leaves, since drawn days seldom all use all three.
+pub fn topped_up(day: Day, glutton: Crab?) -> Day {
+  Day {
+    ..day,
+    snacks: arrays.map(day.snacks, snack => if snack is none { glutton } else { snack }),
+  }
+}
+
+pub fn sort_out_ledge(edit season: Summer, keeps: [Bool; 4]) {
+  for i, loose in season.keepable() {
+    if keeps[i] { _ = season.keep(loose) } else { season.let_go(loose) }
+  }
+}
+
+pub fn plan(edit season: Summer, day: Day) {
+  season.ask_for(day.request.map(pick => pick % season.morning.shells.size))
+  season.set_out(season.spares.get(day.spare % 3))
+  for crab in day.snacks.filter_map(snack => snack) { season.feed(crab) }
+  season.choose(season.finds[day.pick % season.finds.size])
 }
 
 // A summer that's been played up to this visit, whose snacks, find and spare are chosen but not yet
@@ -53,36 +80,11 @@ pub fn planned_summer(seed: Int, days: [Day; 12], visit: Visit) -> Summer {
   var season = Summer(seed)
   for day in days[..visit] {
     if season.bring_home() {
-      for i, loose in season.keepable() {
-        if day.keeps[i] { _ = season.keep(loose) } else { season.let_go(loose) }
-      }
-
+      sort_out_ledge(edit season, day.keeps)
       _ = season.turn_tide()
     }
 
-    season.ask_for(day.request.map(pick => pick % season.morning.shells.size))
-    season.set_out(season.spares.get(day.spare % 3))
-    for crab in day.snacks.filter_map(snack => snack) { season.feed(crab) }
-    season.choose(season.finds[day.pick % season.finds.size])
-  }
-
-  season
-}
-
-// The first summer has only one shell of each name.
-pub fn named(season: Summer, title: Str) -> Size {
-  season.morning.shells.find_where(shell => shell.title() == title) else panic("there's no {title}")
-}
-
-// The first summer, with these finds brought home in turn. A leftover that's named beside its find
-// is kept, and the tide then turns.
-pub fn after_visits(visits: [(Str, Str?)]) -> Summer {
-  var season = Summer(7)
-  for (find, leftover) in visits {
-    season.choose(named(season, find))
-    expect season.bring_home()
-    if leftover is some(title) { expect season.keep(named(season, title)) }
-    expect season.turn_tide()
+    plan(edit season, day)
   }
 
   season
@@ -90,39 +92,106 @@ pub fn after_visits(visits: [(Str, Str?)]) -> Summer {
 
 // A summer with the first find on the beach chosen every time. This visit's isn't home yet.
 pub fn first_finds(visit: Visit, seed: Int = 7) -> Summer {
-  planned_summer(seed, [Day { snacks: [none; 3], pick: 0 }; 12], visit)
+  planned_summer(seed, [plain_day; 12], visit)
 }
 
 // The same for the first summer, if every shell is kept that there's room for.
 pub fn keeping_all(visit: Visit) -> Summer {
-  planned_summer(7, [Day { snacks: [none; 3], pick: 0, keeps: [true; 4] }; 12], visit)
+  planned_summer(7, [Day { ..plain_day, keeps: [true; 4] }; 12], visit)
 }
 
-// Visit 3, with nothing kept and the Rose Wentletrap chosen.
-pub fn third_plan() -> Summer {
-  var season = after_visits([("Indigo Bubble", none), ("Rose Turban", none)])
-  season.choose(named(season, "Rose Wentletrap"))
+// A summer has only one shell of each name.
+pub fn named(season: Summer, title: Str) -> ShellId {
+  season.morning.shells.find_where(shell => shell.title() == title) else panic("there's no {title}")
+}
+
+pub const no_such_shell: ShellId = 99
+
+pub fn choosing(take season: Summer, find: Str) -> Summer {
+  season.choose(named(season, find))
   season
 }
 
-// That evening, when the Indigo Bubble has just been left over.
-pub fn third_evening() -> Summer {
-  var season = third_plan()
+pub fn brought_home(take season: Summer) -> Summer {
   expect season.bring_home()
   season
 }
+
+// The first summer, with these finds brought home in turn. A leftover that's named beside its find
+// is kept, and the tide then turns.
+pub fn after_visits(visits: [(Str, Str?)]) -> Summer {
+  var season = Summer(7)
+  for (find, leftover) in visits {
+    season = brought_home(choosing(season, find))
+    if leftover is some(title) { expect season.keep(named(season, title)) }
+    expect season.turn_tide()
+  }
+
+  season
+}
+
+// The same, with nothing kept.
+pub fn after_finds(finds: [Str]) -> Summer { after_visits(finds.map(find => (find, none))) }
+
+// The scenes below are all from the first summer, and begin with these finds.
+pub const first_three = ["Indigo Bubble", "Rose Turban", "Rose Wentletrap"]
+
+// Visit 3, with nothing kept and the Rose Wentletrap chosen.
+pub fn third_plan() -> Summer { choosing(after_finds(first_three[..2]), "Rose Wentletrap") }
+
+// That evening, when the Indigo Bubble has just been left over.
+pub fn third_evening() -> Summer { brought_home(third_plan()) }
 
 // The morning of visit 3, with a full ledge.
 pub fn third_morning() -> Summer {
   after_visits([("Indigo Bubble", "Amber Bubble"), ("Rose Turban", "Sky Moon Snail")])
 }
 
+// That evening, when there's no room to keep the Indigo Bubble.
+pub fn full_ledge_evening() -> Summer { brought_home(choosing(third_morning(), "Rose Wentletrap")) }
+
 // The morning of visit 4, with the Indigo Bubble on the ledge in the Amber Bubble's place.
 pub fn fourth_morning() -> Summer {
-  var season = third_morning()
-  season.choose(named(season, "Rose Wentletrap"))
-  expect season.bring_home()
+  var season = full_ledge_evening()
   season.let_go(named(season, "Amber Bubble"))
   expect season.keep(named(season, "Indigo Bubble")) and season.turn_tide()
   season
 }
+
+// That visit's plan, in which the Rose Star Shell starts one chain and the Indigo Bubble a second.
+pub fn two_chain_plan() -> Summer {
+  var season = choosing(fourth_morning(), "Rose Star Shell")
+  season.set_out(named(season, "Indigo Bubble"))
+  season
+}
+
+// A list of shells, as a save writes it.
+pub fn saved_list(season: Summer, titles: [Str]) -> Text {
+  "[{titles.map(title => "{named(season, title)}").join(",")}]"
+}
+
+// The ledge of `fourth_morning`, as a save writes it.
+pub fn fourth_ledge() -> Text {
+  saved_list(fourth_morning(), ["Sky Moon Snail", "Indigo Bubble"])
+}
+
+// The same with a third shell, one shell twice, a home, a find, or a shell that doesn't exist.
+pub fn impossible_ledges() -> List<Text> {
+  season = fourth_morning()
+  [
+    saved_list(season, ["Sky Moon Snail", "Indigo Bubble", "Amber Bubble"]),
+    saved_list(season, ["Sky Moon Snail", "Sky Moon Snail"]),
+    saved_list(season, ["Sky Moon Snail", "Jade Turban"]),
+    saved_list(season, ["Sky Moon Snail", "Indigo Miter"]),
+    "[{named(season, "Sky Moon Snail")},{no_such_shell}]",
+  ]
+}
+
+// A whole summer, as the page's first release saved it.
+pub const first_release_save: Str = embed "golden/first_release.json"
+
+// The page wrote this before there was a ledge, just after the Indigo Bubble came home.
+pub const save_before_the_ledge: Str = embed "golden/before_the_ledge.json"
+
+// The rules wrote this for `fourth_morning`, before a shell could be asked for.
+pub const save_before_requests: Str = embed "golden/before_requests.json"

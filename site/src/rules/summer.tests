@@ -1,4 +1,7 @@
-import ./samples { after_visits, fourth_morning, named, third_evening, third_morning }
+import ./samples {
+  Day, after_visits, brought_home, first_release_save, fourth_morning, full_ledge_evening, named,
+  no_such_shell, third_evening, third_morning, two_chain_plan,
+}
 import ./heirlooms
 
 test "a fourth snack is refused, and one that's taken back can be given again" {
@@ -13,26 +16,25 @@ test "a fourth snack is refused, and one that's taken back can be given again" {
 
 test "only a shell on the beach can come home, and only once in a visit" {
   var summer = Summer(1)
-  summer.choose(0)
+  (find, other) = (summer.finds[0], summer.finds[1])
+  summer.choose(summer.morning.home_of(:duchess))
   expect not summer.bring_home() and not summer.turn_tide()
-  summer.choose(9)
-  expect summer.pool().resident(9) is none
-  expect summer.bring_home() and summer.pool().resident(9) == :duchess
-  summer.choose(10)
-  expect not summer.bring_home() and summer.log.map(entry => entry.find) == [9]
+  summer.choose(find)
+  expect summer.pool().resident(find) is none
+  expect summer.bring_home() and summer.pool().resident(find) == :duchess
+  summer.choose(other)
+  expect not summer.bring_home() and summer.log.map(entry => entry.find) == [find]
 }
-
-data Turn { snacks: [Crab; 3], pick: u8 }
 
 test "any summer lasts twelve visits, and none of them beats its best" (
   seed: Int,
-  turns: [Turn; 12],
+  days: [Day; 12],
+  glutton: Crab?,
 ) {
   var summer = Summer(seed)
-  for turn in turns {
+  for day in days {
     expect not summer.is_over()
-    for crab in turn.snacks { summer.feed(crab) }
-    summer.choose(summer.finds[turn.pick % summer.finds.size])
+    samples.plan(edit summer, samples.topped_up(day, glutton))
     expect summer.bring_home()
     evening = summer.pool()
     if not summer.turn_tide() { continue }
@@ -49,22 +51,18 @@ test "any summer lasts twelve visits, and none of them beats its best" (
   for crab in Crab.all { expect pool.tenants(pool.home_of(crab)).last()?.crab == crab }
 }
 
-// A whole summer, as the page's first release saved it.
-const old_save: [u8] = embed "golden/first_release.json"
-
 test "a summer that the first release saved is still read" {
-  summer = from_save(old_save.utf8_lossy()) else panic("it was refused")
+  summer = from_save(first_release_save) else panic("it was refused")
   expect summer.is_over()
   expect json.encode(summer)
-    == old_save.utf8_lossy().trim().replace(`"log":`, `"spares":[],"ledge":[],"log":`)
+    == first_release_save.trim().replace(`"log":`, `"spares":[],"ledge":[],"log":`)
 }
 
-test "a summer's save reads back at every point" (seed: Int, turns: [Turn; 12]) {
+test "a summer's save reads back at every point" (seed: Int, days: [Day; 12], glutton: Crab?) {
   var summer = Summer(seed)
-  for turn in turns {
+  for day in days {
     expect from_save(json.encode(summer)) == summer
-    for crab in turn.snacks { summer.feed(crab) }
-    summer.choose(summer.finds[turn.pick % summer.finds.size])
+    samples.plan(edit summer, samples.topped_up(day, glutton))
     expect from_save(json.encode(summer)) == summer
     expect summer.bring_home() and from_save(json.encode(summer)) == summer
     _ = summer.turn_tide()
@@ -72,8 +70,8 @@ test "a summer's save reads back at every point" (seed: Int, turns: [Turn; 12]) 
 }
 
 fn is_refused_with(sound_part: Str, damage: Str) -> Bool {
-  text = old_save.utf8_lossy()
-  text.contains(sound_part) and from_save(text.replace(sound_part, damage)) is none
+  first_release_save.contains(sound_part)
+    and from_save(first_release_save.replace(sound_part, damage)) is none
 }
 
 const last_stay = `{"crab":"pip","shell":12,"visit":11}`
@@ -136,24 +134,23 @@ fn diary(seed: Int, uses_ledge: Bool = false) -> Text {
 }
 
 // The rules wrote this before there was a ledge.
-const old_diaries: [u8] = embed "golden/before_the_ledge.txt"
+const diaries_before_the_ledge: Str = embed "golden/before_the_ledge.txt"
 
 test "a player who keeps nothing gets the finds, moves and pearls of a pool with no ledge" {
-  expect [7, 1, 2, 3, 4].map(seed => diary(seed)).join("\n") == old_diaries.utf8_lossy().trim()
+  expect [7, 1, 2, 3, 4].map(seed => diary(seed)).join("\n") == diaries_before_the_ledge.trim()
 }
 
-// The rules wrote these before a shell could be asked for. The save is from the morning of visit 4.
-const unasked_diaries: [u8] = embed "golden/before_requests.txt"
-const unasked_save: [u8] = embed "golden/before_requests.json"
+// The rules wrote this before a shell could be asked for.
+const diaries_before_requests: Str = embed "golden/before_requests.txt"
 
 test "a player who uses the ledge and asks for nothing gets the same finds, moves and pearls as ever" {
   set_time_limit(120s)
   diaries = [7, 1, 2, 3, 4].map(seed => diary(seed, uses_ledge: true))
-  expect diaries.join("\n") == unasked_diaries.utf8_lossy().trim()
+  expect diaries.join("\n") == diaries_before_requests.trim()
 }
 
 test "a save from before requests is read as the same summer" {
-  expect from_save(unasked_save.utf8_lossy()) == fourth_morning()
+  expect from_save(samples.save_before_requests) == fourth_morning()
 }
 
 fn titles(summer: Summer, shells: [ShellId]) -> Text {
@@ -161,20 +158,17 @@ fn titles(summer: Summer, shells: [ShellId]) -> Text {
 }
 
 test "only a leftover can be kept, and only between the find's coming home and the tide" {
-  var summer = Summer(7)
-  summer.choose(9)
+  var summer = samples.choosing(Summer(7), "Indigo Bubble")
   for shell in 0..20 { _ = summer.keep(shell) }
   expect summer.ledge == [] and summer.bring_home() and summer.ledge == []
   for shell in 0..20 { expect summer.keep(shell) and summer.keep(shell) }
   expect titles(summer, summer.ledge) == "Amber Bubble" and summer.turn_tide()
-  summer.let_go(8)
+  summer.let_go(named(summer, "Amber Bubble"))
   expect titles(summer, summer.ledge) == "Amber Bubble"
 }
 
 test "a third shell is refused, even a spare that was let go before its place was filled" {
-  var summer = third_morning()
-  summer.choose(named(summer, "Rose Wentletrap"))
-  expect summer.bring_home()
+  var summer = full_ledge_evening()
   (amber, indigo, log) = (named(summer, "Amber Bubble"), named(summer, "Indigo Bubble"), summer.log)
   expect not summer.keep(indigo)
   summer.let_go(amber)
@@ -195,69 +189,74 @@ test "a spare never washes up, and the fourth find is chosen from the other cast
   ])
   expect titles(kept_one, kept_one.finds) == "{new_shells}, Indigo Bubble"
 
-  kept_none =
-    after_visits([("Indigo Bubble", none), ("Rose Turban", none), ("Rose Wentletrap", none)])
+  kept_none = samples.after_finds(samples.first_three)
   expect titles(kept_none, kept_none.finds) == "{new_shells}, Sky Moon Snail"
 }
 
 test "there's nothing to keep after the last visit" {
-  var summer = from_save(old_save.utf8_lossy()) else panic("it was refused")
+  var summer = from_save(first_release_save) else panic("it was refused")
   for shell in summer.keepable() { _ = summer.keep(shell) }
   expect summer.keepable().size == 1 and summer.ledge == []
 }
 
 test "a save is refused if its ledge has a third shell, one twice, a home, a find or a stranger" {
-  text = json.encode(fourth_morning())
-  damage = each("[2,9,8]", "[2,2]", "[2,0]", "[2,18]", "[2,99]")
-  sound_part = each(`"ledge":[2,9]`, `"spares":[2,9]`, `"spares":[2,9],"ledge":[2,9]`)
+  (text, ledge) = (json.encode(fourth_morning()), samples.fourth_ledge())
+  damage = samples.impossible_ledges()[each(0..5)]
+  sound_part =
+    each(`"ledge":` + ledge, `"spares":` + ledge, `"spares":` + ledge + `,"ledge":` + ledge)
   expect text.contains(sound_part) and from_save(text) is not none
-  expect from_save(text.replace(sound_part, sound_part.replace("[2,9]", damage))) is none
+  expect from_save(text.replace(sound_part, sound_part.replace(ledge, damage))) is none
 }
 
 test "once the find is home, a save may have only a leftover or a spare on its ledge" {
-  var summer = third_morning()
-  summer.choose(named(summer, "Rose Wentletrap"))
-  expect summer.bring_home()
+  summer = full_ledge_evening()
   text = json.encode(summer)
+  ledge = `"ledge":` + samples.saved_list(summer, ["Amber Bubble", "Sky Moon Snail"])
   ids = List.filled_by(30, id => Size(id))
-  accepted =
-    ids.filter(id => from_save(text.replace(`"ledge":[8,2]`, "\"ledge\":[{id}]")) is not none)
+  accepted = ids.filter(id => from_save(text.replace(ledge, "\"ledge\":[{id}]")) is not none)
   expect titles(summer, accepted) == "Sky Moon Snail, Amber Bubble, Indigo Bubble"
 }
 
 test "only a spare can be set out, and only while planning" {
   var summer = fourth_morning()
-  summer.set_out(9)
-  summer.set_out(each(0, 8, 18, 99))
-  expect summer.spare_out == 9 and not summer.bring_home()
+  spare = named(summer, "Indigo Bubble")
+  summer.set_out(spare)
+  summer.set_out(
+    each(
+      named(summer, "Jade Turban"),
+      named(summer, "Amber Bubble"),
+      named(summer, "Indigo Miter"),
+      no_such_shell,
+    )
+  )
+  expect summer.spare_out == spare and not summer.bring_home()
   summer.choose(named(summer, "Rose Star Shell"))
   expect summer.bring_home()
-  summer.set_out(each(none, some(2)))
-  expect summer.spare_out == 9 and summer.log[3].spare == 9
+  summer.set_out(each(none, some(named(summer, "Sky Moon Snail"))))
+  expect summer.spare_out == spare and summer.log[3].spare == spare
 }
 
 test "a spare that a crab has moved into can't be kept, in play or by editing the save" {
-  var summer = fourth_morning()
-  summer.set_out(9)
-  summer.choose(named(summer, "Rose Star Shell"))
-  expect summer.bring_home()
-  _ = summer.keep(9)
+  var summer = brought_home(two_chain_plan())
+  (indigo, sky) = (named(summer, "Indigo Bubble"), named(summer, "Sky Moon Snail"))
+  _ = summer.keep(indigo)
   expect titles(summer, summer.ledge) == "Sky Moon Snail"
   expect titles(summer, summer.keepable()) == "Rose Conch, Indigo Whelk, Sky Moon Snail"
 
   text = json.encode(summer)
+  first_entry = "\"log\":[\{\"find\":{indigo},"
   (sound_part, damage) = each(
-    (`"ledge":[2]`, `"ledge":[2,9]`),
-    (`"spare_out":9`, `"spare_out":8`),
-    (`"spare":9`, `"spare":2`),
-    (`"log":[{"find":9,`, `"log":[{"find":9,"spare":99,`),
+    ("\"ledge\":[{sky}]", "\"ledge\":[{sky},{indigo}]"),
+    ("\"spare_out\":{indigo}", "\"spare_out\":{named(summer, "Amber Bubble")}"),
+    ("\"spare\":{indigo}", "\"spare\":{sky}"),
+    (first_entry, "{first_entry}\"spare\":{no_such_shell},"),
   )
   expect text.contains(sound_part) and from_save(text.replace(sound_part, damage)) is none
 }
 
 test "a summer with spares reads back at every point, and no visit beats its best" (
   seed: Int,
-  days: [samples.Day; 12],
+  days: [Day; 12],
   visit: Visit,
 ) {
   set_time_limit(120s)
@@ -273,7 +272,13 @@ test "a summer with spares reads back at every point, and no visit beats its bes
 test "nothing that's done today changes the summer at dawn, from which the best plan is found" {
   var summer = fourth_morning()
   for step in [
-    Step.feed(:pip), :set_out(9), :choose(19), :bring_home, :let_go(2), :keep(7), :ask_for(2),
+    Step.feed(:pip),
+    :set_out(named(summer, "Indigo Bubble")),
+    :choose(named(summer, "Rose Star Shell")),
+    :bring_home,
+    :let_go(named(summer, "Sky Moon Snail")),
+    :keep(named(summer, "Rose Conch")),
+    :ask_for(named(summer, "Sky Moon Snail")),
   ] {
     before = copy summer
     expect summer.play(step) and summer != before and summer.at_dawn() == fourth_morning()
@@ -317,39 +322,48 @@ test "the tide chooses as usual if it's asked for a home, a spare or a shell tha
 
 test "only a shell that's been lived in can be asked for, which today's find is once it's home" {
   var summer = Summer(7)
-  summer.ask_for(8)
-  summer.choose(9)
-  summer.ask_for(each(9, 10, 99))
-  expect summer.request == 8 and summer.bring_home()
-  summer.ask_for(9)
-  summer.ask_for(each(10, 99))
-  expect summer.request == 9
+  home = named(summer, "Amber Bubble")
+  (find, other_find) = (named(summer, "Indigo Bubble"), named(summer, "Indigo Conch"))
+  summer.ask_for(home)
+  summer.choose(find)
+  summer.ask_for(each(find, other_find, no_such_shell))
+  expect summer.request == home and summer.bring_home()
+  summer.ask_for(find)
+  summer.ask_for(each(other_find, no_such_shell))
+  expect summer.request == find
 }
 
 test "a shell can be asked for on visit 11, and not on visit 12, even by editing the save" {
-  var summer = samples.planned_summer(7, [samples.Day { snacks: [none; 3], pick: 0 }; 12], 11)
-  summer.ask_for(0)
-  expect summer.request == 0 and summer.bring_home() and summer.turn_tide()
-  summer.ask_for(0)
+  var summer = samples.first_finds(11)
+  shell = named(summer, "Jade Turban")
+  summer.ask_for(shell)
+  expect summer.request == shell and summer.bring_home() and summer.turn_tide()
+  summer.ask_for(shell)
   expect summer.request is none
-  expect is_refused_with(`"log":`, `"request":0,"log":`)
+  expect is_refused_with(`"log":`, "\"request\":{shell},\"log\":")
+}
+
+// Reads the summer's save, after adding a field that names a shell.
+fn read_with(summer: Summer, field: Str, shell: ShellId) -> Summer? {
+  from_save(json.encode(summer).replace(`"log":`, "\"{field}\":{shell},\"log\":"))
 }
 
 test "a save is refused if it asks for a shell that doesn't exist" {
-  text = json.encode(third_evening())
-  expect from_save(text.replace(`"log":`, `"request":17,"log":`))?.request == 17
-  expect from_save(text.replace(`"log":`, `"request":18,"log":`)) is none
+  summer = third_evening()
+  newest = summer.morning.shells.size - 1
+  expect read_with(summer, "request", newest)?.request == newest
+  expect read_with(summer, "request", newest + 1) is none
 }
 
 test "a save is refused if it says that the tide didn't bring a find, or a shell that doesn't exist" {
-  text = json.encode(fourth_morning())
-  expect from_save(text.replace(`"log":`, `"refused":2,"log":`))?.refusal() == :on_ledge
-  expect from_save(text.replace(`"log":`, "\"refused\":{each(18, 21)},\"log\":")) is none
+  summer = fourth_morning()
+  expect read_with(summer, "refused", named(summer, "Sky Moon Snail"))?.refusal() == :on_ledge
+  expect read_with(summer, "refused", each(summer.finds[0], summer.morning.shells.size)) is none
 }
 
 test "asking for any shell in the album changes only the next fourth find" (
   seed: Int,
-  days: [samples.Day; 12],
+  days: [Day; 12],
   visit: Visit,
 ) {
   set_time_limit(120s)

@@ -1,16 +1,12 @@
 import ../rules/pool { Pool }
 import ../rules/samples { Day, Lodger }
-import ../rules/summer { Summer }
+import ../rules/summer { Visit }
 
-fn outcome_on(seed: Int, visits: Int) -> Outcome {
-  var summer = Summer(seed)
-  for _ in 0..visits {
-    _ = summer.turn_tide()
-    summer.choose(summer.finds[summer.visit % 2])
-    _ = summer.bring_home()
-  }
-
-  summer.outcome() else panic("a find was chosen")
+// The visits take the second and the first find by turns.
+fn outcome_on(seed: Int, visit: Visit) -> Outcome {
+  var days = [samples.plain_day; 12]
+  for i in 0..12 by 2 { days[i].pick = 1 }
+  samples.planned_summer(seed, days, visit).outcome() else panic("a find was chosen")
 }
 
 fn is_near(a: Spot, b: Spot, distance: F64) -> Bool {
@@ -19,7 +15,7 @@ fn is_near(a: Spot, b: Spot, distance: F64) -> Bool {
 
 test "the show runs from the old homes to the new, and no crab vanishes or jumps on the way" (
   seed: Int,
-  visit: summer.Visit,
+  visit: Visit,
 ) {
   expect_no_jumps(outcome_on(seed, visit), [], [])
 }
@@ -27,7 +23,7 @@ test "the show runs from the old homes to the new, and no crab vanishes or jumps
 test "nor does a crab or a spare when there are spares, and each of those ends up in its place" (
   seed: Int,
   days: [Day; 12],
-  visit: summer.Visit,
+  visit: Visit,
 ) {
   set_time_limit(120s)
   var season = samples.planned_summer(seed, days, visit)
@@ -61,7 +57,7 @@ fn expect_no_jumps(outcome: Outcome, spares: [ShellId], ledge: [ShellId]) {
   }
 }
 
-test "the crabs stand by size when the rush begins" (seed: Int, visit: summer.Visit) {
+test "the crabs stand by size when the rush begins" (seed: Int, visit: Visit) {
   outcome = outcome_on(seed, visit)
   line = tableau_at(outcome, [], Cue { act: :rushing, elapsed: 0.0, length: 1.0 }).crabs
     .sorted_by(pose => pose.spot.x)
@@ -108,7 +104,7 @@ fn watch(outcome: Outcome, spares: [ShellId] = []) {
 
 test "the show makes each move in turn, and never has two crabs in a shell" (
   seed: Int,
-  visit: summer.Visit,
+  visit: Visit,
 ) {
   watch(outcome_on(seed, visit))
 }
@@ -144,9 +140,7 @@ test "the show keeps one crab to a shell through two chains, when they're all mu
 }
 
 test "a spare waits on the ledge until the first rush is over, and both leftovers float away" {
-  var season = samples.fourth_morning()
-  season.set_out(9)
-  season.choose(samples.named(season, "Rose Star Shell"))
+  season = samples.two_chain_plan()
   outcome = season.outcome() else panic("a find was chosen")
   ledge = poses.at_rest(season.morning, spares: season.spares).shells[..2]
   end_of = [script.Act.rushing, :lowering_spare, :dispersing].map(
@@ -253,7 +247,7 @@ fn expect_a_clear_view(outcome: Outcome) {
 test "nothing hides a face, a name or a bubble, on any visit" (
   seed: Int,
   days: [Day; 12],
-  visit: summer.Visit,
+  visit: Visit,
 ) {
   set_time_limit(120s)
   expect_a_clear_view(samples.planned_summer(seed, days, visit).outcome() else panic("no find"))
