@@ -2,10 +2,10 @@
 import json
 import random
 import test_tabs { BrowserTab, css, wait }
-import ./helpers { open_at, start_show, text, watch_show }
+import ./helpers { Screen, card, card_text, open_show, text, watch_show }
 import ./rules/crabs { Crab }
 import ./rules/samples { first_finds, third_plan }
-import ./rules/summer { Summer, Visit }
+import ./rules/summer { Visit }
 
 with test_tabs
 
@@ -26,15 +26,15 @@ fn scroll_to(tab: BrowserTab, target: Str, window_height: Int) {
 
 test "Enter asks for the shell whose button was reached during the show" {
   set_time_limit(120s)
-  tab = open_at(third_plan())
-  start_show(tab)
+  tab = open_show(third_plan())
   for _ in 0..40 {
     if not tab.is_focused(ask) { tab.press("tab") }
   }
 
   watch_show(tab)
   tab.press("enter")
-  expect text(tab, "#visit, #heirloom-9 .asked") == "Visit 3 of 12 | Asked for"
+  expect text(tab, "#visit") == "Visit 3 of 12"
+  expect card_text(tab, "Indigo Bubble", ".asked") == "Asked for"
   tab.click("Let the tide turn")
   expect text(tab, ".find strong")
     == "Indigo Miter | Rose Star Shell | Amber Moon Snail | Indigo Bubble"
@@ -42,40 +42,24 @@ test "Enter asks for the shell whose button was reached during the show" {
 
 test "on a phone, a card that was scrolled to or clicked during the show stays in view" {
   set_time_limit(120s)
-  tab = open_at(third_plan())
-  tab.resize(390, 664)
-  start_show(tab)
-  scroll_to(tab, css("#heirloom-9"), 664)
+  tab = open_show(third_plan(), screen: :phone)
+  bubble = css(card(tab, "Indigo Bubble"))
+  scroll_to(tab, bubble, Screen.phone.height)
   if each(false, true) { tab.click(ask) }
   watch_show(tab)
   wait(1s)
-  expect is_in_view(tab, css("#heirloom-9"), 664)
+  expect is_in_view(tab, bubble, Screen.phone.height)
 }
 
 test "the rank doesn't take the focus from the logbook's tab, or the tab out of view" {
   set_time_limit(120s)
-  (width, height) = each((390, 664), (1280, 800))
-  tab = open_at(first_finds(12))
-  tab.resize(width, height)
-  start_show(tab)
+  screen = each(Screen.phone, Screen.laptop)
+  tab = open_show(first_finds(12), screen: screen)
   tab.click("Logbook")
   watch_show(tab)
   wait(1s)
   expect text(tab, "#rank") == "Beachcomber"
-  expect tab.is_focused("Logbook") and is_in_view(tab, "Logbook", height)
-}
-
-table Screen | width: Int | height: Int {
-  phone      | 390        | 664
-  laptop     | 1280       | 800
-  tall       | 1280       | 1400
-}
-
-fn open_show(season: Summer, screen: Screen) -> BrowserTab {
-  tab = open_at(season)
-  tab.resize(screen.width, screen.height)
-  start_show(tab)
-  tab
+  expect tab.is_focused("Logbook") and is_in_view(tab, "Logbook", screen.height)
 }
 
 // Any write by another tab ends the show, and this one changes nothing else.
@@ -122,38 +106,34 @@ test "however a show ends, whichever control has the focus keeps it, and stays w
   draw = each(0..18)
   var rng = random.new(draw)
   screen = Screen.all[draw % 3]
-  tab = open_show(first_finds(Visit(1 + rng.below(12)), seed: draw), screen)
+  tab = open_show(first_finds(Visit(1 + rng.below(12)), seed: draw), screen: screen)
   targets = controls(tab)
   expect_left_at(tab, targets[rng.below(targets.size)], screen, draw >= 6)
 }
 
 test "a card that moves to the album's last row keeps the focus, and stays in view" {
   set_time_limit(120s)
-  tab = open_show(first_finds(7, seed: 1), :tall)
+  tab = open_show(first_finds(7, seed: 1), screen: :tall)
   expect_left_at(tab, "Ask the tide for it: Rose Conch", :tall, true)
 }
 
 // The first show puts the album in a new order, and the last puts the rank above everything.
 test "someone who has scrolled to a row of the album still has one of its cards in that place" {
   set_time_limit(5m)
-  tab = open_show(first_finds(each(1, 6, 12)), :phone)
+  tab = open_show(first_finds(each(1, 6, 12)), screen: :phone)
   row = each(1, 2, 3)
-  cards = [2 * row + 1, 2 * row + 2].map(nth => {
-    id = tab.attribute(css(".album article:nth-child({nth})"), "id") else panic("it has no id")
-    css("#{id}")
-  })
-
+  cards = tab.texts(css(".album h3"))[2 * row..2 * row + 2].map(shell => css(card(tab, shell)))
   scroll_to(tab, cards[0], Screen.phone.height)
   top = tab.bounding_box(cards[0]).y
   interrupt_show(tab)
   wait(500ms)
-  expect cards.any(card => (tab.bounding_box(card).y - top).abs() < 2.0)
+  expect cards.any(target => (tab.bounding_box(target).y - top).abs() < 2.0)
 }
 
 test "someone who stays with the show, or skips it from anywhere, is taken to the result or the rank" {
   set_time_limit(5m)
   (visit, landing) = each((1, ".result:focus"), (12, "#rank:focus"))
-  tab = open_show(first_finds(Visit(visit)), :phone)
+  tab = open_show(first_finds(Visit(visit)), screen: :phone)
   match each("watch", "touch the pool", "look away and back", "skip from afar") {
     "touch the pool" => tab.click(css("#scene"))
     "look away and back" => {
@@ -175,7 +155,7 @@ test "someone who stays with the show, or skips it from anywhere, is taken to th
 
 test "in a wide window, the foot of the show's panel doesn't count as the show" {
   set_time_limit(120s)
-  tab = open_show(first_finds(1), :laptop)
+  tab = open_show(first_finds(1), screen: :laptop)
   panel = tab.bounding_box(css(".commentary"))
   tab.scroll_by(css("html"), 0.0, panel.y + panel.height - 60.0)
   wait(500ms)
@@ -188,7 +168,7 @@ test "in a wide window, the foot of the show's panel doesn't count as the show" 
 
 test "being left alone after one show doesn't carry over to the next" {
   set_time_limit(120s)
-  tab = open_show(first_finds(1), :laptop)
+  tab = open_show(first_finds(1), screen: :laptop)
   tab.focus("Logbook")
   if each(false, true) {
     interrupt_show(tab)

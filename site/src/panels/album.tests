@@ -1,6 +1,6 @@
 import json
 import test_tabs { BrowserTab, css, open_tab }
-import ../helpers { bring_home, open_at, text }
+import ../helpers { bring_home, card, card_text, first_find, open_at, play, text }
 import ../rules/samples { first_three, third_evening }
 import ../rules/summer { Summer, Visit }
 
@@ -8,11 +8,11 @@ with test_tabs
 
 test "each shell lists its tenants, and finds that stayed on the beach aren't kept" {
   tab = open_tab("/")
-  expect text(tab, "#heirloom-2 li") == "Marge from the start"
+  expect card_text(tab, "Sky Moon Snail", "li") == "Marge from the start"
   bring_home(tab, "Sky Miter")
-  expect text(tab, "#heirloom-2 :is(.tag, h3, .whereabouts, li)")
+  expect card_text(tab, "Sky Moon Snail", ":is(.tag, h3, .whereabouts, li)")
     == "2 crabs | Sky Moon Snail | Home to Otis | Marge until visit 1 | Otis since visit 1"
-  expect text(tab, "#heirloom-8 :is(h3, .whereabouts, li)")
+  expect card_text(tab, "Amber Bubble", ":is(h3, .whereabouts, li)")
     == "Amber Bubble | Left over | Pip until visit 1"
   expect text(tab, "#heritage") == "The Sky Moon Snail has now housed Marge and Otis."
 
@@ -36,23 +36,23 @@ test "a whole summer's album has 21 cards, starting with the shell that has hous
 test "a shell that washes back up keeps its tenants, and gains another" {
   tab = open_tab("/")
   while tab.count(css(".find")) < 4 {
-    bring_home(tab, css(".find:first-child input"))
+    bring_home(tab, first_find)
     tab.click("Let the tide turn")
   }
 
   title = text(tab, ".find:last-child strong")
-  id = tab.attribute(css("article", showing: title), "id") else panic("it isn't in the album")
-  expect text(tab, ".find em, #{id} .whereabouts") == "Washed back up | Washed back up"
-  tenants = text(tab, "#{id} li")
+  expect text(tab, ".find em, {card(tab, title)} .whereabouts") == "Washed back up | Washed back up"
+  tenants = card_text(tab, title, "li")
   bring_home(tab, css(".find:last-child input"))
-  expect text(tab, "#{id} li").starts_with("{tenants} | {text(tab, ".chain li:first-child")} since")
+  expect card_text(tab, title, "li")
+    .starts_with("{tenants} | {text(tab, ".chain li:first-child")} since")
 }
 
 test "a castoff that's left on the beach goes out with the tide again" {
   tab = open_at(samples.after_finds(["Sky Miter", "Amber Wentletrap"]))
-  expect text(tab, "#heirloom-1 .whereabouts") == "Washed back up"
+  expect card_text(tab, "Coral Miter", ".whereabouts") == "Washed back up"
   bring_home(tab, "Jade Star Shell")
-  expect text(tab, "#heirloom-1 .whereabouts") == "Out with the tide"
+  expect card_text(tab, "Coral Miter", ".whereabouts") == "Out with the tide"
 }
 
 fn ask_for(tab: BrowserTab, shell: Str) { tab.click("Ask the tide for it: {shell}") }
@@ -60,42 +60,29 @@ fn ask_for(tab: BrowserTab, shell: Str) { tab.click("Ask the tide for it: {shell
 // The shells whose cards say that they're asked for.
 fn asked(tab: BrowserTab) -> Text {
   titles = tab.texts(css(".album h3"))
-  titles.filter(title => card(tab, title, ".asked") == "Asked for").join(", ")
-}
-
-fn card(tab: BrowserTab, shell: Str, part: Str) -> Text {
-  at = tab.texts(css(".album h3")).find(shell) else panic("{shell} isn't in the album")
-  text(tab, ".album article:nth-child({at + 1}) {part}")
+  titles.filter(title => card_text(tab, title, ".asked") == "Asked for").join(", ")
 }
 
 fn finds(tab: BrowserTab) -> Text { tab.texts(css(".find strong")).join(", ") }
 
-// Brings these home in turn, and stops before the last one's tide.
-fn play(tab: BrowserTab, shells: [Str]) {
-  for i, shell in shells {
-    if i > 0 { tab.click("Let the tide turn") }
-    bring_home(tab, shell)
-  }
-}
-
 test "a leftover, or a spare that's let go, is left over until it's kept or the tide turns" {
   tab = open_tab("/")
   bring_home(tab, "Indigo Bubble")
-  expect card(tab, "Amber Bubble", ".whereabouts") == "Left over"
+  expect card_text(tab, "Amber Bubble", ".whereabouts") == "Left over"
   tab.reload()
-  expect card(tab, "Amber Bubble", ".whereabouts") == "Left over"
+  expect card_text(tab, "Amber Bubble", ".whereabouts") == "Left over"
   tab.click("Keep the Amber Bubble")
-  expect card(tab, "Amber Bubble", ".whereabouts") == "On the ledge"
+  expect card_text(tab, "Amber Bubble", ".whereabouts") == "On the ledge"
 
   tab.click("Let the tide turn")
   bring_home(tab, "Rose Turban")
   tab.click("Let go of the Amber Bubble")
-  expect card(tab, "Amber Bubble", ".whereabouts") == "Left over"
-  expect card(tab, "Sky Moon Snail", ".whereabouts") == "Left over"
+  expect card_text(tab, "Amber Bubble", ".whereabouts") == "Left over"
+  expect card_text(tab, "Sky Moon Snail", ".whereabouts") == "Left over"
   expect text(tab, "#aftermath").ends_with("The tide takes the Sky Moon Snail and Amber Bubble.")
   tab.click("Let the tide turn")
-  expect card(tab, "Amber Bubble", ".whereabouts") == "Out with the tide"
-  expect card(tab, "Sky Moon Snail", ".whereabouts") == "Washed back up"
+  expect card_text(tab, "Amber Bubble", ".whereabouts") == "Out with the tide"
+  expect card_text(tab, "Sky Moon Snail", ".whereabouts") == "Washed back up"
 }
 
 // Where a shell is, by the rules alone.
@@ -141,10 +128,10 @@ test "a find gets its card, and a castoff leaves the beach, only when the show i
   tab = open_at(samples.after_finds(first_three))
   for step in ["Rose Star Shell", "Bring it home"] { tab.click(step) }
   expect tab.count(css(".album article")) == 12
-  expect card(tab, "Sky Moon Snail", ".whereabouts") == "Washed back up"
+  expect card_text(tab, "Sky Moon Snail", ".whereabouts") == "Washed back up"
   tab.click("Skip")
   expect tab.count(css(".album article")) == 13
-  expect card(tab, "Sky Moon Snail", ".whereabouts") == "Out with the tide"
+  expect card_text(tab, "Sky Moon Snail", ".whereabouts") == "Out with the tide"
 }
 
 const new_on_visit_four = "Indigo Miter, Rose Star Shell, Amber Moon Snail"
@@ -156,8 +143,8 @@ test "the shell that's asked for washes back up, and the next tide chooses for i
   expect asked(tab) == "Indigo Bubble" and text(tab, "#pearls") == "32 pearls"
   tab.click("Let the tide turn")
   expect finds(tab) == "{new_on_visit_four}, Indigo Bubble" and asked(tab) == ""
-  expect card(tab, "Sky Moon Snail", ".whereabouts") == "Out with the tide"
-  expect card(tab, "Indigo Bubble", ".whereabouts") == "Washed back up"
+  expect card_text(tab, "Sky Moon Snail", ".whereabouts") == "Out with the tide"
+  expect card_text(tab, "Indigo Bubble", ".whereabouts") == "Washed back up"
   expect text(tab, ".find:last-child em, #refusal") == "Washed back up"
   tab.click("Indigo Bubble")
   expect text(tab, ".chain li") == "Marge | Clem | Juno | Pip"
@@ -203,7 +190,7 @@ test "a request that's made while planning is for the next visit, and the shell 
   expect text(tab, "#sum") == "4 would move + 7 with room = 11 pearls"
   bring_home(tab, "Amber Auger")
   expect text(tab, ".chain li") == "Otis | Clem | Fitz | Wren"
-  expect card(tab, "Amber Auger", "li") == "Duchess visits 2–3 | Otis since visit 5"
+  expect card_text(tab, "Amber Auger", "li") == "Duchess visits 2–3 | Otis since visit 5"
 }
 
 test "the shell that was asked for counts in the possible pearls and the hints" {
@@ -211,7 +198,7 @@ test "the shell that was asked for counts in the possible pearls and the hints" 
   tab = open_at(season)
   ask_for(tab, "Coral Miter")
   for step in ["Let the tide turn", "Hint"] { tab.click(step) }
-  tab.click(css(".find:first-child input"))
+  tab.click(first_find)
   expect text(tab, "#hint, #par") == "Try the Coral Miter. | 11 possible"
   expect season.turn_tide() and season.best().pearls == 9
 }
@@ -229,7 +216,7 @@ test "a request that can't be granted is explained on its card, and on the beach
   tab = open_at(third_evening())
   tab.click("Keep the Indigo Bubble")
   ask_for(tab, shell)
-  expect card(tab, shell, "#prospects") == "The tide {warning}."
+  expect card_text(tab, shell, "#prospects") == "The tide {warning}."
   tab.click("Let the tide turn")
   expect tab.is_focused(css("#beach[aria-describedby=refusal]"))
   tab.reload()
@@ -303,12 +290,12 @@ test "two tabs have one request between them, and the tide heeds the later" {
 test "on visit 12 no shell can be asked for, and the album says why" {
   why = "No shell can be asked for, since no tide is to come after the last visit."
   tab = open_at(samples.first_finds(11))
-  bring_home(tab, css(".find:first-child input"))
+  bring_home(tab, first_find)
   expect tab.count(css(".album button")) == tab.count(css(".album article"))
   expect not tab.is_visible(why)
   tab.click("Let the tide turn")
   expect tab.count(css(".album button")) == 0 and tab.is_visible(why)
-  bring_home(tab, css(".find:first-child input"))
+  bring_home(tab, first_find)
   expect tab.count(css(".album button")) == 0 and tab.is_visible(why)
 }
 
@@ -317,11 +304,12 @@ test "on a phone, the button fits its card and stays under the finger" {
   tab = open_at(third_evening())
   tab.resize(390, 800)
   tab.focus("Ask the tide for it: Indigo Bubble")
-  before = tab.bounding_box(css("#heirloom-9 button"))
+  bubble = card(tab, "Indigo Bubble")
+  before = tab.bounding_box(css("{bubble} button"))
   tab.press("enter")
-  expect tab.bounding_box(css("#heirloom-9 button")) == before and before.height >= 24.0
-  expect not tab.bounding_box(css(".asked")).overlaps(tab.bounding_box(css("#heirloom-9 .tag")))
-  for part in ["html", "#heirloom-9", "#heirloom-9 button"] {
+  expect tab.bounding_box(css("{bubble} button")) == before and before.height >= 24.0
+  expect not tab.bounding_box(css(".asked")).overlaps(tab.bounding_box(css("{bubble} .tag")))
+  for part in ["html", bubble, "{bubble} button"] {
     expect not tab.overflows_horizontally(css(part))
   }
 }

@@ -1,20 +1,12 @@
-import test_tabs { BrowserTab, becomes_true, css, open_tab, wait }
-import ../helpers { shell_drawn_on, text }
-import ../rules/samples
+import test_tabs { becomes_true, css, open_tab, wait }
+import ../helpers { card_text, first_find, open_show, shell_drawn_on, text }
+import ../rules/samples { first_plan }
 import ../rules/summer
 
 with test_tabs
 
-fn start_show(find: Str) -> BrowserTab {
-  tab = open_tab("/")
-  tab.set_frame_rate(10)
-  tab.click(find)
-  tab.click("Bring it home")
-  tab
-}
-
 test "the crabs inspect the find, line up and hop, and only then are the pearls counted" {
-  tab = start_show("Sky Miter")
+  tab = open_show(first_plan("Sky Miter"))
   expect text(tab, "#caption") == "The 34 mm Sky Miter sinks to the sand."
   wait(5s)
   expect tab.texts(css(".remark"))[..5]
@@ -23,7 +15,7 @@ test "the crabs inspect the find, line up and hop, and only then are the pearls 
   expect text(tab, "#caption") == "They line up by size…"
   expect becomes_true(3s, () => text(tab, "[data-crab]:has(.tail) .name") == "Marge")
   expect text(tab, "#pearls, #caption, .chain li:not(.pending)") == "0 pearls | Marge goes first!"
-  expect text(tab, "#heirloom-2 .whereabouts") == "Home to Marge"
+  expect card_text(tab, "Sky Moon Snail", ".whereabouts") == "Home to Marge"
   wait(3s)
   expect text(tab, "#caption") == "The Amber Bubble is left over."
   expect text(tab, ".remark") == "♥10 | ♥10 | ♥10 | ♥4 | ♥7 | ♥10"
@@ -37,7 +29,7 @@ test "the crabs inspect the find, line up and hop, and only then are the pearls 
 
 test "all through the rush, every crab that isn't hopping has a shell to itself" {
   set_time_limit(120s)
-  tab = start_show("Indigo Bubble")
+  tab = open_show(first_plan("Indigo Bubble"))
   var hoppers = Set<Text>()
   wait(7s)
   for _ in 0..36 {
@@ -52,14 +44,14 @@ test "all through the rush, every crab that isn't hopping has a shell to itself"
 }
 
 test "a show that's skipped in mid-hop leaves everyone housed, and the next starts from the top" {
-  tab = start_show("Indigo Bubble")
+  tab = open_show(first_plan("Indigo Bubble"))
   wait(8s)
   expect tab.count(css(".tail")) > 0
   tab.click("Skip")
   expect tab.count(css(".tail")) == 0 and tab.count(css("[data-shell]")) == 9
   expect shell_drawn_on(tab, "Pip") == "Rose Conch"
   tab.click("Let the tide turn")
-  tab.click(css(".find:first-child input"))
+  tab.click(first_find)
   tab.click("Bring it home")
   expect text(tab, "#caption").ends_with("sinks to the sand.")
 }
@@ -74,7 +66,7 @@ test "someone who asks for less motion goes straight to the result" {
 
 test "the sound is off until it's asked for, and the show plays through with it on" {
   set_time_limit(120s)
-  tab = start_show("Sky Miter")
+  tab = open_show(first_plan("Sky Miter"))
   expect tab.attribute("Sound", "aria-pressed") == "false"
   tab.click("Sound")
   wait(14s)
@@ -88,8 +80,7 @@ test "each visit's show has the next field note, and the seventh has the first a
     (6, "Some hermit crabs keep anemones"),
     (7, "Wild hermit crabs really do line up by size"),
   )
-  tab = helpers.open_at(samples.first_finds(summer.Visit(visit)))
-  tab.click("Bring it home")
+  tab = open_show(samples.first_finds(summer.Visit(visit)))
   expect text(tab, ".commentary > p").starts_with("Field note. {opening}")
 }
 
@@ -112,7 +103,7 @@ fn captions(outcome: Outcome) -> List<Text> {
 
 test "the show ends by saying which shell is left over" {
   set_time_limit(120s)
-  tab = start_show("Indigo Bubble")
+  tab = open_show(first_plan("Indigo Bubble"))
   var last = ""
   while tab.is_visible("Skip") {
     last = text(tab, "#caption")
@@ -145,16 +136,15 @@ test "a spare comes down after the first rush and starts its own, with no second
     "The Rose Conch and Indigo Whelk are left over.",
   ]
 
-  tab = helpers.open_at(season)
-  tab.set_frame_rate(10)
-  tab.click("Bring it home")
+  tab = open_show(season)
   wait(10s)
-  expect text(tab, "#caption, #heirloom-9 .whereabouts")
-    == "Down comes the spare Indigo Bubble. | On the ledge"
+  expect text(tab, "#caption") == "Down comes the spare Indigo Bubble."
+  expect card_text(tab, "Indigo Bubble", ".whereabouts") == "On the ledge"
   expect text(tab, ".chain .pending") == "Marge | Otis | Fitz | Wren"
   expect shell_drawn_on(tab, "Marge") == "Rose Turban"
   wait(3500ms)
   expect text(tab, ".chain .pending") == "" and shell_drawn_on(tab, "Marge") == "Indigo Bubble"
   wait(3s)
-  expect text(tab, "#pearls, #heirloom-9 .whereabouts") == "49 pearls | Home to Marge"
+  expect text(tab, "#pearls") == "49 pearls"
+  expect card_text(tab, "Indigo Bubble", ".whereabouts") == "Home to Marge"
 }

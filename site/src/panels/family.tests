@@ -1,6 +1,7 @@
 import json
 import test_tabs { BrowserTab, css, open_tab }
-import ../helpers { bring_home, text }
+import ../helpers { bring_home, open_at, text }
+import ../rules/samples { after_finds, choosing }
 import ../rules/summer { Summer }
 
 with test_tabs
@@ -84,29 +85,17 @@ test "the family is listed by its sizes this morning, and a snack doesn't move a
   expect text(tab, ".who strong, .who .size").ends_with("Pip | 18 mm | Wren | 19 mm")
 }
 
-// The first summer, once these finds have come home with no snacks, and the next has been picked.
-fn picking(find: Str, after: [Str]) -> BrowserTab {
-  tab = open_tab("/")
-  for earlier in after {
-    bring_home(tab, earlier)
-    tab.click("Let the tide turn")
-  }
-
-  tab.click(find)
-  tab
-}
-
 fn excuse(tab: BrowserTab, crab: Crab) -> Text { text(tab, "#member-{crab.name} .staying small") }
 
 test "a crab that no snacks would move isn't told to grow" {
-  tab = picking("Amber Auger", ["Indigo Bubble"])
+  tab = open_at(choosing(after_finds(["Indigo Bubble"]), "Amber Auger"))
   expect text(tab, "#sum").ends_with("= 13 pearls")
   expect excuse(tab, :pip) == "nothing fits"
   expect excuse(tab, :wren) == "Fitz picks first" and excuse(tab, :clem) == "best offer is ♥8"
 }
 
 test "the advice counts down as the crab is fed, and then it moves" {
-  tab = picking("Rose Turban", ["Sky Miter"])
+  tab = open_at(choosing(after_finds(["Sky Miter"]), "Rose Turban"))
   expect excuse(tab, :fitz) == "must grow 2 mm" and excuse(tab, :duchess) == "nothing big enough"
   for crab in [Crab.juno, :wren, :pip] { expect excuse(tab, crab) == "nothing fits" }
   tab.click("Feed Fitz")
@@ -116,7 +105,7 @@ test "the advice counts down as the crab is fed, and then it moves" {
 }
 
 test "the advice asks for no more snacks than are left, and stays once the find is home" {
-  tab = picking("Rose Turban", ["Sky Miter"])
+  tab = open_at(choosing(after_finds(["Sky Miter"]), "Rose Turban"))
   tab.click("Feed Pip")
   tab.click("Feed Pip")
   expect excuse(tab, :fitz) == "nothing fits"
@@ -130,7 +119,9 @@ test "the advice asks for no more snacks than are left, and stays once the find 
 }
 
 test "the advice is what it takes to move, which can be more than it takes to carry a shell" {
-  tab = picking("Violet Moon Snail", ["Sky Miter", "Amber Auger", "Lemon Murex"])
+  tab = open_at(
+    choosing(after_finds(["Sky Miter", "Amber Auger", "Lemon Murex"]), "Violet Moon Snail")
+  )
   expect excuse(tab, :otis) == "must grow 3 mm"
   for _ in 0..3 { tab.click("Feed Otis") }
   expect tab.count(css("#member-otis .arrow")) == 1 and text(tab, "#sum").ends_with("= 15 pearls")

@@ -1,6 +1,6 @@
 import json
 import test_tabs { BrowserTab, css, open_tab }
-import ../helpers { bring_home, open_at, play_summer, text }
+import ../helpers { bring_home, first_find, open_at, play, text }
 import ../rules/samples { first_finds }
 import ../rules/summer { Summer }
 
@@ -24,7 +24,7 @@ test "the summer ends after twelve visits, with totals that agree with the noteb
   set_time_limit(120s)
   tab = open_tab("/")
   tab.click("Feed Fitz")
-  play_summer(tab)
+  play(tab, [first_find[..]; 12])
   expect text(tab, "#visit") == "Visit 12 of 12" and not tab.is_visible("Let the tide turn")
 
   tenants = tab.texts(css("article:first-child li")).map(line => "{line.cut(' ').0}")
@@ -105,7 +105,7 @@ test "a new summer forgets a show that's playing, and a hint" {
   tab.click("Bring it home")
   tab.click("New summer")
   tab.click("Start over")
-  tab.click(css(".find:first-child input"))
+  tab.click(first_find)
   expect tab.count(css("[data-shell]")) == 9
   tab.click("Hint")
   tab.click("New summer")
@@ -150,9 +150,7 @@ test "with no find home, a replay starts at once, and looks just as it does to a
   tab = open_tab("/")
   newcomer = tab.screen()
   if each(false, true) { tab.click("New summer") }
-  for step in [css(".find:first-child input"), "Feed Pip", "Hint", "Another hint", "Logbook"] {
-    tab.click(step)
-  }
+  for step in [first_find, "Feed Pip", "Hint", "Another hint", "Logbook"] { tab.click(step) }
 
   tab.click(replay)
   expect tab.screen() == newcomer and tab.is_enabled("Hint") and tab.is_focused(css("#beach"))
@@ -163,7 +161,7 @@ test "the summing-up offers a replay too" {
   tab = open_tab("/")
   newcomer = tab.screen()
   tab.store(:local, "summer", json.encode(first_finds(12)))
-  bring_home(tab, css(".find:first-child input"))
+  bring_home(tab, first_find)
   tab.click(css(".farewell button", text: replay))
   tab.click("Start over")
   expect tab.screen() == newcomer

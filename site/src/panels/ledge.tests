@@ -1,6 +1,6 @@
 import json
 import test_tabs { BrowserTab, css, open_tab }
-import ../helpers { bring_home, open_at, text }
+import ../helpers { bring_home, card, card_text, first_find, open_at, text }
 import ../rules/samples { fourth_morning, third_morning }
 
 with test_tabs
@@ -16,8 +16,9 @@ test "a leftover is kept only on request, which can be undone, and the result an
   expect text(tab, ".spare :is(strong, small, em)")
     == "Amber Bubble | 11 mm · light · narrow · dome | too small for anyone | For the tide"
   tab.click("Keep the Amber Bubble")
-  expect text(tab, "#pearls, #aftermath, .fate small, #heirloom-8 .whereabouts")
-    == "17 pearls | Everyone has room. The tide takes nothing. | On the ledge | On the ledge"
+  expect text(tab, "#pearls, #aftermath, .fate small")
+    == "17 pearls | Everyone has room. The tide takes nothing. | On the ledge"
+  expect card_text(tab, "Amber Bubble", ".whereabouts") == "On the ledge"
   tab.click("Let go of the Amber Bubble")
   expect tab.screen() == untouched
 }
@@ -36,7 +37,7 @@ test "a third shell is refused until a spare is let go, and the choices survive 
   expect kept(tab) == "Indigo Bubble | Sky Moon Snail"
   expect text(tab, "#aftermath").ends_with("The tide takes the Amber Bubble.")
   expect text(tab, "#pearls, #earned") == "32 pearls | 4 of 17 possible pearls"
-  expect text(tab, "#heirloom-8 .whereabouts") == "Left over"
+  expect card_text(tab, "Amber Bubble", ".whereabouts") == "Left over"
   tab.click("Let the tide turn")
   expect text(tab, ".find strong") == "Indigo Miter | Rose Star Shell | Amber Moon Snail"
   expect tab.stored(:local, "summer") == json.encode(fourth_morning())
@@ -115,8 +116,7 @@ test "the possible pearls and the hints take in the spares" {
 }
 
 fn tenants(tab: BrowserTab, shell: Str) -> Text {
-  id = samples.named(fourth_morning(), shell)
-  tab.texts(css("#heirloom-{id} li")).map(line => "{line.cut(' ').0}").join(", ")
+  tab.texts(css("{card(tab, shell)} li")).map(line => "{line.cut(' ').0}").join(", ")
 }
 
 test "two chains come true, count a crab once, and leave two shells to choose from" {
@@ -170,7 +170,7 @@ test "two tabs can't both fill the ledge's last place" {
 
 test "there's nothing to keep after visit 12" {
   tab = open_at(samples.keeping_all(12))
-  bring_home(tab, css(".find:first-child input"))
+  bring_home(tab, first_find)
   expect tab.is_visible(css(".result")) and tab.count(css(".keeping")) == 0
 }
 

@@ -150,13 +150,12 @@ test "only that spot is dead, and only for that second" {
 
 test "the last result says what's left over, and so does its card" {
   set_time_limit(120s)
-  season = samples.first_finds(12)
-  tab = open_at(season)
+  tab = open_at(samples.first_finds(12))
   expect tab.is_checked("Amber Murex")
   start_show(tab)
   watch_show(tab)
   expect text(tab, "#aftermath") == "Juno and Pip are still cramped. The Coral Miter is left over."
-  expect text(tab, "#heirloom-{samples.named(season, "Coral Miter")} .whereabouts") == "Left over"
+  expect helpers.card_text(tab, "Coral Miter", ".whereabouts") == "Left over"
   expect text(tab, "#pearls, #rank:focus") == "122 pearls | Beachcomber"
 }
 

@@ -133,7 +133,10 @@ pub fn after_visits(visits: [(Str, Str?)]) -> Summer {
 // The same, with nothing kept.
 pub fn after_finds(finds: [Str]) -> Summer { after_visits(finds.map(find => (find, none))) }
 
-// The scenes below are all from the first summer, and begin with these finds.
+// Visit 1 of the first summer, with this find chosen.
+pub fn first_plan(find: Str) -> Summer { choosing(Summer(7), find) }
+
+// The scenes below are all from the first summer too, and begin with these finds.
 pub const first_three = ["Indigo Bubble", "Rose Turban", "Rose Wentletrap"]
 
 // Visit 3, with nothing kept and the Rose Wentletrap chosen.

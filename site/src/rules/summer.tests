@@ -158,7 +158,7 @@ fn titles(summer: Summer, shells: [ShellId]) -> Text {
 }
 
 test "only a leftover can be kept, and only between the find's coming home and the tide" {
-  var summer = samples.choosing(Summer(7), "Indigo Bubble")
+  var summer = samples.first_plan("Indigo Bubble")
   for shell in 0..20 { _ = summer.keep(shell) }
   expect summer.ledge == [] and summer.bring_home() and summer.ledge == []
   for shell in 0..20 { expect summer.keep(shell) and summer.keep(shell) }

@@ -13,10 +13,7 @@ fn placing(tab: BrowserTab, crab: Str) -> (F64, F64)? {
 
 test "Duchess is drawn larger than Pip, and a crab that hops goes up" {
   set_time_limit(120s)
-  tab = open_tab("/")
-  tab.set_frame_rate(10)
-  tab.click("Indigo Bubble")
-  tab.click("Bring it home")
+  tab = helpers.open_show(samples.first_plan("Indigo Bubble"))
   expect becomes_true(10s, () => tab.count(css(".tail")) == 2)
   (duchess_y, duchess_scale) = placing(tab, "Duchess") else panic("she isn't drawn")
   (pip_y, pip_scale) = placing(tab, "Pip") else panic("Pip isn't drawn")
