@@ -1,4 +1,4 @@
-import test_tabs { css, open_tab, role, wait }
+import test_tabs { css, open_tab, wait }
 import ./helpers { bring_home, text }
 import ./rules/samples
 
@@ -135,51 +135,6 @@ test "nor does it keep a shell or turn the tide, for someone who gets no show" {
   for button in ["Let the tide turn", "Keep the Amber Bubble"] {
     expect not tab.bounding_box(button).overlaps(pressed)
   }
-}
-
-test "whatever a tooltip tells the mouse, Tab can find out too" {
-  set_time_limit(120s)
-  tab = open_tab("/")
-  for step in ["Sky Miter", "Bring it home", "Skip"][..each(0, 1, 3)] { tab.click(step) }
-  var tips = Set<Text>()
-  for _ in 0..40 {
-    tab.press("tab")
-    wait(400ms)
-    for tip in tab.texts(role(:tooltip)) { tips.add(tip) }
-  }
-
-  // A link of the chain only names a shell, which the tooltip on that crab's new home names too.
-  expect tips.size == tab.count(css("[data-tip]:not(.chain li)"))
-  for i in 1..=tab.count(css(".chain li")) {
-    shell = tab.name_of(css(".chain li:nth-child({i}) svg"))
-    expect tips.any(tip => tip.starts_with(shell))
-  }
-}
-
-test "in a window of any size, Tab shows the tooltip of whatever it reaches, going either way" {
-  set_time_limit(5m)
-  (width, height) = each((1280, 720), (390, 600), (320, 240), (1100, 400))
-  tab = open_tab("/")
-  tab.resize(width, height)
-  tab.set_frame_rate(10)
-  tab.click("Sky Miter")
-  tab.focus("Hint")
-  var reached = 0
-  for key in ["tab", "shift+tab"] {
-    for _ in 0..24 {
-      tab.press(key)
-      wait(400ms)
-      tip = tab.attribute(css(":focus"), "data-tip")
-      expect tab.texts(role(:tooltip)).first() == tip
-      if tip is none { continue }
-      box = tab.bounding_box(role(:tooltip))
-      expect 0.0 <= box.x <= F64(width) - box.width and 0.0 <= box.y <= F64(height) - box.height
-      reached += 1
-    }
-  }
-
-  // There are nine homes, and six more that crabs would move to.
-  expect reached == 2 * 15
 }
 
 test "random clicking never breaks the page" {

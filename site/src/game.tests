@@ -1,5 +1,7 @@
+import json
 import test_tabs { css, open_tab, wait }
-import ./helpers { shell_drawn_on, text }
+import ./helpers { open_at, shell_drawn_on, text }
+import ./rules/samples { fourth_morning }
 
 with test_tabs
 
@@ -59,6 +61,16 @@ test "a save that no summer could have written is refused" {
   tab.reload()
   expect text(tab, "#snacks") == "3 snacks left" and shell_drawn_on(tab, "Duchess") == "Jade Turban"
   expect tab.is_visible("Your saved summer couldn't be read, so this is a fresh one.")
+}
+
+test "a save with a third spare, the same one twice, a home or a find is refused as damaged" {
+  warning = "Your saved summer couldn't be read, so this is a fresh one."
+  tab = open_at(fourth_morning())
+  expect text(tab, "#visit") == "Visit 4 of 12" and not tab.is_visible(warning)
+  damage = samples.impossible_ledges()[each(0..5)]
+  tab.store(:local, "summer", json.encode(fourth_morning()).replace(samples.fourth_ledge(), damage))
+  tab.reload()
+  expect text(tab, "#visit") == "Visit 1 of 12" and tab.is_visible(warning)
 }
 
 test "the game goes on when the browser has no room to save it" {

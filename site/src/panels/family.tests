@@ -62,21 +62,6 @@ test "feeding ends when the find comes home, and starts afresh after the tide" {
   expect text(tab, "[data-crab=Pip] .gain, #member-pip .size") is "+2 mm | 17 mm" | "+3 mm | 18 mm"
 }
 
-test "a tooltip adds up a crab's hearts" {
-  tab = open_tab("/")
-  tab.hover(css("#member-otis .home"))
-  test_tabs.wait(1s)
-  expect tab.is_visible("Lemon Wentletrap: snug 6 + light 1 + round 2")
-}
-
-test "the keyboard reaches that tooltip too" {
-  tab = open_tab("/")
-  tab.focus("Feed Marge")
-  tab.press("tab")
-  test_tabs.wait(1s)
-  expect tab.is_visible("Lemon Wentletrap: snug 6 + light 1 + round 2")
-}
-
 test "the family is listed by its sizes this morning, and a snack doesn't move a row" {
   tab = open_tab("/")
   tab.store(:local, "summer", json.encode(Summer(7)).replace("20,17,14]", "20,17,18]"))
@@ -125,23 +110,4 @@ test "the advice is what it takes to move, which can be more than it takes to ca
   expect excuse(tab, :otis) == "must grow 3 mm"
   for _ in 0..3 { tab.click("Feed Otis") }
   expect tab.count(css("#member-otis .arrow")) == 1 and text(tab, "#sum").ends_with("= 15 pearls")
-}
-
-test "Tab shows a home's tooltip even if it has to scroll the page" {
-  set_time_limit(120s)
-  (width, height, presses, tip) = each(
-    (1280, 720, 17, "Amber Bubble: bursting 0 + narrow 1"),
-    (390, 600, 5, "Sky Moon Snail: tight 2"),
-  )
-  tab = open_tab("/")
-  tab.resize(width, height)
-  tab.focus("Hint")
-  for _ in 0..presses {
-    tab.press("tab")
-    test_tabs.wait(1s)
-  }
-
-  // Asking for a box moves the test to Chromium. The simulated browser never scrolls.
-  expect 0.0 <= tab.bounding_box(css(".home:focus")).y < F64(height)
-  expect tab.texts(test_tabs.role(:tooltip)) == [tip]
 }

@@ -186,13 +186,3 @@ test "an older save loads with a bare ledge, and a replay leaves it bare again" 
   bring_home(tab, "Indigo Bubble")
   expect kept(tab) == "" and text(tab, "#places").starts_with("has 0 of 2 places filled.")
 }
-
-test "a save with a third spare, the same one twice, a home or a find is refused as damaged" {
-  warning = "Your saved summer couldn't be read, so this is a fresh one."
-  tab = open_at(fourth_morning())
-  expect text(tab, "#visit") == "Visit 4 of 12" and not tab.is_visible(warning)
-  damage = samples.impossible_ledges()[each(0..5)]
-  tab.store(:local, "summer", json.encode(fourth_morning()).replace(samples.fourth_ledge(), damage))
-  tab.reload()
-  expect text(tab, "#visit") == "Visit 1 of 12" and tab.is_visible(warning)
-}

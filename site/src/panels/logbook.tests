@@ -1,8 +1,16 @@
 import test_tabs { css, open_tab }
-import ../helpers { open_at, text }
+import ../helpers { bring_home, open_at, text }
 import ../rules/samples
 
 with test_tabs
+
+test "the logbook has a row for each visit" {
+  tab = open_tab("/")
+  tab.click("Logbook")
+  expect tab.is_visible("Bring a shell home, and the visit will be written up here.")
+  bring_home(tab, "Sky Miter")
+  expect text(tab, "tbody tr > *") == "1 | 34 mm Sky Miter | None | 6 | 7 | 13 | 18"
+}
 
 test "a visit is written up, and marked in the calendar, only when its show is over" {
   tab = open_tab("/")

@@ -1,12 +1,91 @@
-// What a tap shows on a touch screen.
+// The tooltips, by mouse, by keyboard and by touch.
 import json
-import test_tabs { BrowserTab, css, role, wait }
+import test_tabs { BrowserTab, css, open_tab, role, wait }
 import ../helpers { open_on_phone, text }
 import ../rules/crabs { Crab }
 import ../rules/samples
 import ../rules/summer { Summer }
 
 with test_tabs
+
+test "a tooltip adds up a crab's hearts" {
+  tab = open_tab("/")
+  tab.hover(css("#member-otis .home"))
+  wait(1s)
+  expect tab.is_visible("Lemon Wentletrap: snug 6 + light 1 + round 2")
+}
+
+test "the keyboard reaches that tooltip too" {
+  tab = open_tab("/")
+  tab.focus("Feed Marge")
+  tab.press("tab")
+  wait(1s)
+  expect tab.is_visible("Lemon Wentletrap: snug 6 + light 1 + round 2")
+}
+
+test "Tab shows a home's tooltip even if it has to scroll the page" {
+  set_time_limit(120s)
+  (width, height, presses, tip) = each(
+    (1280, 720, 17, "Amber Bubble: bursting 0 + narrow 1"),
+    (390, 600, 5, "Sky Moon Snail: tight 2"),
+  )
+  tab = open_tab("/")
+  tab.resize(width, height)
+  tab.focus("Hint")
+  for _ in 0..presses {
+    tab.press("tab")
+    wait(1s)
+  }
+
+  // Asking for a box moves the test to Chromium. The simulated browser never scrolls.
+  expect 0.0 <= tab.bounding_box(css(".home:focus")).y < F64(height)
+  expect tab.texts(role(:tooltip)) == [tip]
+}
+
+test "whatever a tooltip tells the mouse, Tab can find out too" {
+  set_time_limit(120s)
+  tab = open_tab("/")
+  for step in ["Sky Miter", "Bring it home", "Skip"][..each(0, 1, 3)] { tab.click(step) }
+  var tips = Set<Text>()
+  for _ in 0..40 {
+    tab.press("tab")
+    wait(400ms)
+    for tip in tab.texts(role(:tooltip)) { tips.add(tip) }
+  }
+
+  // A link of the chain only names a shell, which the tooltip on that crab's new home names too.
+  expect tips.size == tab.count(css("[data-tip]:not(.chain li)"))
+  for i in 1..=tab.count(css(".chain li")) {
+    shell = tab.name_of(css(".chain li:nth-child({i}) svg"))
+    expect tips.any(tip => tip.starts_with(shell))
+  }
+}
+
+test "in a window of any size, Tab shows the tooltip of whatever it reaches, going either way" {
+  set_time_limit(5m)
+  (width, height) = each((1280, 720), (390, 600), (320, 240), (1100, 400))
+  tab = open_tab("/")
+  tab.resize(width, height)
+  tab.set_frame_rate(10)
+  tab.click("Sky Miter")
+  tab.focus("Hint")
+  var reached = 0
+  for key in ["tab", "shift+tab"] {
+    for _ in 0..24 {
+      tab.press(key)
+      wait(400ms)
+      tip = tab.attribute(css(":focus"), "data-tip")
+      expect tab.texts(role(:tooltip)).first() == tip
+      if tip is none { continue }
+      box = tab.bounding_box(role(:tooltip))
+      expect 0.0 <= box.x <= F64(width) - box.width and 0.0 <= box.y <= F64(height) - box.height
+      reached += 1
+    }
+  }
+
+  // There are nine homes, and six more that crabs would move to.
+  expect reached == 2 * 15
+}
 
 fn tips_after_tap(tab: BrowserTab, target: Str) -> Text {
   tab.tap(target)
@@ -121,7 +200,7 @@ test "a tap on a move that the tooltip covers shows that move's" {
 
 test "a click leaves no tooltip, and the mouse or the keyboard takes over from a tap" {
   set_time_limit(120s)
-  tab = test_tabs.open_tab("/")
+  tab = open_tab("/")
   other = css("#member-marge .home")
   tab.click(other)
   wait(1s)
