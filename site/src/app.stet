@@ -11,9 +11,11 @@ import ./panels/masthead { Masthead }
 import ./panels/notebook { Notebook }
 import ./panels/result { Result }
 import ./panels/tips { TappedTip }
+import ./show
 import ./stage/choreography
 import ./stage/poses
 import ./stage/scene { Scene }
+import ./starting_over
 
 // A summer that has been played is erased only after the player says yes.
 claim before game.start_over(_) {
@@ -23,7 +25,7 @@ claim before game.start_over(_) {
 // Nothing else can write the save, apart from a step of play, which keeps the summer.
 claim never uses Storage.set except [game.start_over, game.play]
 
-live tableau = match (game.outcome, game.cue) {
+live tableau = match (game.outcome, show.cue) {
   (some(outcome), some(cue)) => choreography.tableau_at(outcome, game.ledge, cue)
   else => poses.at_rest(game.family, spares: game.ledge)
 }
@@ -35,7 +37,7 @@ view Page() {
     if game.is_save_unreadable {
       <p class="alert warning">"Your saved summer couldn't be read, so this is a fresh one."</p>
     }
-    if game.season.is_over() and game.cue is none { <Farewell/> }
+    if game.season.is_over() and show.cue is none { <Farewell/> }
     <div class="board">
       <div class="shore">
         <Scene tableau={@tableau}/>
@@ -43,7 +45,7 @@ view Page() {
       </div>
       <Family/>
     </div>
-    <Notebook key={game.replays}/>
+    <Notebook key={starting_over.replays}/>
     <dialog.ConfirmDialog/>
     <toasts.ToastList/>
     <tooltips.Tooltips/>
@@ -53,8 +55,8 @@ view Page() {
 
 view Today() {
   if not game.season.is_settled() {
-    <Beach key={(game.season.seed, game.season.visit, game.replays)}/>
-  } else if game.outcome is some(outcome) and game.cue is some(cue) {
+    <Beach key={(game.season.seed, game.season.visit, starting_over.replays)}/>
+  } else if game.outcome is some(outcome) and show.cue is some(cue) {
     <Commentary outcome={outcome} cue={cue}/>
   } else if game.outcome is some(outcome) and game.log.last() is some(entry) {
     <Result outcome={outcome} entry={entry}/>

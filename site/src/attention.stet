@@ -2,11 +2,16 @@
 // press that was meant for the button before it.
 import browser
 import page { Rect }
+import ./game
 
 // While this is true, neither the result nor the rank takes the focus.
 pub var is_elsewhere = false
 
-pub fn reset() { @is_elsewhere = false }
+task forget_last_show {
+  run while not game.season.is_settled()
+
+  @is_elsewhere = false
+}
 
 // Call this when a show ends without being skipped, before the page is drawn again.
 pub fn respect() {

@@ -2,6 +2,7 @@
 import ../game
 import ../rules/exchange { Exchange }
 import ../rules/outcomes { Outcome }
+import ../show
 import ../sound
 import ../stage/script { Act, Cue }
 import ../words
@@ -55,7 +56,7 @@ pub view Commentary(outcome: Outcome, cue: Cue) {
   <section class="panel commentary" aria-label="The exchange">
     <header>
       <h2 id="caption" aria-live="polite">{caption(cue.act, outcome)}</h2>
-      <button id="skip" autofocus on.click={game.end_show()}>"Skip"</button>
+      <button id="skip" autofocus on.click={show.skip_to_result()}>"Skip"</button>
     </header>
     <Chains outcome={outcome} landed={@landed}/>
     <p><strong>"Field note. "</strong>{field_notes[(game.season.visit - 1) % field_notes.size]}</p>

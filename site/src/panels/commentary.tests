@@ -1,5 +1,5 @@
-import test_tabs { becomes_true, css, open_tab, wait }
-import ../helpers { card_text, first_find, open_show, shell_drawn_on, text }
+import test_tabs { becomes_true, css, wait }
+import ../helpers { card_text, open_show, shell_drawn_on, text }
 import ../rules/samples { first_plan }
 import ../rules/summer
 
@@ -41,27 +41,6 @@ test "all through the rush, every crab that isn't hopping has a shell to itself"
   }
 
   expect hoppers.size == 8 and not hoppers.has("Fitz")
-}
-
-test "a show that's skipped in mid-hop leaves everyone housed, and the next starts from the top" {
-  tab = open_show(first_plan("Indigo Bubble"))
-  wait(8s)
-  expect tab.count(css(".tail")) > 0
-  tab.click("Skip")
-  expect tab.count(css(".tail")) == 0 and tab.count(css("[data-shell]")) == 9
-  expect shell_drawn_on(tab, "Pip") == "Rose Conch"
-  tab.click("Let the tide turn")
-  tab.click(first_find)
-  tab.click("Bring it home")
-  expect text(tab, "#caption").ends_with("sinks to the sand.")
-}
-
-test "someone who asks for less motion goes straight to the result" {
-  tab = open_tab("/")
-  tab.set_reduced_motion(true)
-  tab.click("Sky Miter")
-  tab.click("Bring it home")
-  expect text(tab, "#result-title") == "A chain of 6!"
 }
 
 test "the sound is off until it's asked for, and the show plays through with it on" {

@@ -4,6 +4,7 @@ import ../attention
 import ../game
 import ../rules/heirlooms
 import ../rules/ranks
+import ../starting_over
 
 pub view Farewell() {
   <section class="panel farewell" aria-labelledby="rank">
@@ -34,10 +35,10 @@ pub view Farewell() {
       </p>
     }
     <div class="again">
-      <button class="primary" on.click={game.ask_to_start_over(:new_summer)}>
+      <button class="primary" on.click={starting_over.ask(:new_summer)}>
         "Play another summer"
       </button>
-      <button on.click={game.ask_to_start_over(:first_summer)}>"Replay the first summer"</button>
+      <button on.click={starting_over.ask(:first_summer)}>"Replay the first summer"</button>
     </div>
   </section>
 }

@@ -3,6 +3,7 @@ import icons { Icon }
 import ../game
 import ../rules/summer { visits_per_summer }
 import ../sound
+import ../starting_over
 import ./guide { Guide }
 
 pub view Masthead() {
@@ -28,8 +29,8 @@ pub view Masthead() {
     <p id="pearls"><span class="pearl"></span>{game.pearls.with_noun("pearl", "pearls")}</p>
     <div class="tools">
       <button class="ghost" on.click={@shows_guide = true}>"How to play"</button>
-      <button class="ghost" on.click={game.ask_to_start_over(:new_summer)}>"New summer"</button>
-      <button class="ghost" on.click={game.ask_to_start_over(:first_summer)}>
+      <button class="ghost" on.click={starting_over.ask(:new_summer)}>"New summer"</button>
+      <button class="ghost" on.click={starting_over.ask(:first_summer)}>
         "Replay the first summer"
       </button>
       <button
