@@ -27,7 +27,7 @@ claim never uses Storage.set except [game.start_over, game.play]
 
 live tableau = match (game.outcome, show.cue) {
   (some(outcome), some(cue)) => choreography.tableau_at(outcome, game.ledge, cue)
-  else => poses.at_rest(game.family, spares: game.ledge)
+  else => poses.at_rest(game.pool, spares: game.ledge)
 }
 
 view Page() {
@@ -37,7 +37,7 @@ view Page() {
     if game.is_save_unreadable {
       <p class="alert warning">"Your saved summer couldn't be read, so this is a fresh one."</p>
     }
-    if game.season.is_over() and show.cue is none { <Farewell/> }
+    if game.shown.is_over() { <Farewell/> }
     <div class="board">
       <div class="shore">
         <Scene tableau={@tableau}/>

@@ -4,7 +4,7 @@ import storage
 import widgets/toasts
 import ./rules/crabs { Crab }
 import ./rules/pool { ShellId }
-import ./rules/summer { Entry, Step, Summer }
+import ./rules/summer { Step, Summer }
 import ./show
 
 // Everyone's first summer is the same one, so friends can compare their pearls.
@@ -26,16 +26,13 @@ pub live outcome = @season.outcome()
 live dawn = @season.at_dawn()
 pub live best = @dawn.best()
 
-// While the show plays, these hold back its result.
-pub live family = if show.is_playing { @season.fed_pool() } else { @season.pool() }
+// The summer as the player sees it. While the show plays its result is held back, so here the find
+// isn't home yet. A view reads this for what has happened, and `season` for what can be done.
+pub live shown = if show.is_playing { @season.as_planned() } else { @season }
 
-pub live log: List<Entry> = if show.is_playing {
-  @season.log[..@season.visit - 1]
-} else {
-  @season.log
-}
-
-pub live ledge = if show.is_playing { @season.spares } else { @season.ledge }
+pub live pool = @shown.pool()
+pub live log = @shown.log
+pub live ledge = @shown.ledge
 pub live pearls = @log.sum(entry => entry.score.pearls())
 
 // Apart from starting over, this is the only way to change the save (see the claims in app.stet).

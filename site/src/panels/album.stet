@@ -19,26 +19,28 @@ pub view Album() {
       }
     </p>
     <div class="pages">
-      for heirloom in heirlooms.album(game.family) { <AlbumPage heirloom={heirloom}/> }
+      for heirloom in heirlooms.album(game.pool) { <AlbumPage heirloom={heirloom}/> }
     </div>
   </section>
 }
 
 fn whereabouts(id: ShellId) -> Text {
-  if game.family.resident(id) is some(crab) { return "Home to {crab.title}" }
+  if game.pool.resident(id) is some(crab) { return "Home to {crab.title}" }
   if game.ledge.has(id) { return "On the ledge" }
-  if game.season.finds.has(id) and game.log.size < game.season.visit { return "Washed back up" }
-  if game.season.unkept().has(id) { "Left over" } else { "Out with the tide" }
+
+  // Once one find is home, the others are no longer on offer.
+  if game.shown.finds.has(id) and not game.shown.is_settled() { return "Washed back up" }
+  if game.shown.unkept().has(id) { "Left over" } else { "Out with the tide" }
 }
 
 // As things stand. The tide goes by how they are once it has turned and the crabs have grown.
 fn prospects(id: ShellId) -> Text {
-  if game.family.resident(id) is some(crab) {
+  if game.pool.resident(id) is some(crab) {
     return "The tide can't bring it while {crab.title} lives in it."
   }
 
   if game.ledge.has(id) { return "The tide can't bring it while it's on the ledge." }
-  if game.family.is_too_small_for_anyone(id) {
+  if game.pool.is_too_small_for_anyone(id) {
     return "The tide won't bring it, since it's too small for anyone."
   }
 
@@ -46,12 +48,12 @@ fn prospects(id: ShellId) -> Text {
 }
 
 view AlbumPage(heirloom: Heirloom) {
-  live shell = game.family.shells[heirloom.id]
+  live shell = game.pool.shells[heirloom.id]
 
   <article
     id="heirloom-{heirloom.id}"
     class="panel"
-    class.vacant={game.family.is_vacant(heirloom.id)}
+    class.vacant={game.pool.is_vacant(heirloom.id)}
   >
     <span class="tag" class.gold={heirloom.crab_count() == 9}>
       {heirloom.crab_count().with_noun("crab", "crabs")}
@@ -80,7 +82,7 @@ view Request(id: ShellId) {
   if @is_asked { <strong class="asked">"Asked for"</strong> }
   <button
     class="small"
-    aria-label="{@label}: {game.family.shells[id].title()}"
+    aria-label="{@label}: {game.pool.shells[id].title()}"
     aria-describedby={if @is_asked { "prospects" } else { none }}
     on.click={game.ask_for(if @is_asked { none } else { id })}
   >

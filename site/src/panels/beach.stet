@@ -30,7 +30,7 @@ pub view Beach() {
       </p>
     </header>
     if game.season.refused is some(id) and game.season.refusal() is some(refusal) {
-      <p id="refusal">{words.apology(game.family.shells[id], refusal)}</p>
+      <p id="refusal">{words.apology(game.pool.shells[id], refusal)}</p>
     }
     <div class="finds" role="radiogroup" aria-label="Today's finds">
       for find in game.season.finds { <Find id={find}/> }
@@ -63,9 +63,9 @@ pub view Beach() {
 }
 
 view Hint(names_snacks: Bool) {
-  live find = game.family.shells[game.best.plan.find].title()
+  live find = game.pool.shells[game.best.plan.find].title()
   live spare = match game.best.plan.spare {
-    some(id) => " with the {game.family.shells[id].title()} set out"
+    some(id) => " with the {game.pool.shells[id].title()} set out"
     none => if game.ledge.is_empty() { "" } else { " with no spare" }
   }
 
@@ -79,7 +79,7 @@ view Hint(names_snacks: Bool) {
 }
 
 view Find(id: ShellId) {
-  live shell = game.family.shells[id]
+  live shell = game.pool.shells[id]
 
   <label class="find">
     <input
@@ -98,7 +98,7 @@ view Find(id: ShellId) {
       <span id="size-{id}">"{@shell.size} mm"</span>
     </span>
     <small id="features-{id}">{words.features(@shell.species)}</small>
-    if not game.family.tenants(id).is_empty() { <em>"Washed back up"</em> }
+    if not game.pool.tenants(id).is_empty() { <em>"Washed back up"</em> }
   </label>
 }
 

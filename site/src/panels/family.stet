@@ -47,11 +47,11 @@ view Member(crab: Crab) {
   // The row takes the focus when its Undo button goes.
   <li id="member-{crab.name}" tabindex="-1">
     <span class="face">
-      <crab_art.Portrait crab={crab} fit={game.family.opinion_of_home(crab).fit}/>
+      <crab_art.Portrait crab={crab} fit={game.pool.opinion_of_home(crab).fit}/>
     </span>
     <div class="who">
       <p>
-        <strong>{crab.title}</strong>" "<span class="size">"{game.family.size_of(crab)} mm"</span>
+        <strong>{crab.title}</strong>" "<span class="size">"{game.pool.size_of(crab)} mm"</span>
       </p>
       <Likes crab={crab}/>
     </div>
@@ -82,8 +82,8 @@ view Likes(crab: Crab) {
 fn has_keyboard_focus() -> Bool { not Window.find(":focus-visible", "").is_empty() }
 
 view Home(crab: Crab, id: ShellId) {
-  live shell = game.family.shells[id]
-  live opinion = game.family.opinion(crab, id)
+  live shell = game.pool.shells[id]
+  live opinion = game.pool.opinion(crab, id)
   live tip = "{@shell.title()}: {words.reasoning(crab, @shell, @opinion)}"
 
   // Tab may scroll the page to get here, and a scroll hides any tooltip. The browser reports it in

@@ -27,8 +27,8 @@ pub view Farewell() {
       </div>
       <div><dt>"Perfect visits"</dt><dd>"{game.log.count(entry => entry.is_perfect())}"</dd></div>
     </dl>
-    if heirlooms.album(game.family).first() is some(heirloom) {
-      shell = game.family.shells[heirloom.id]
+    if heirlooms.album(game.pool).first() is some(heirloom) {
+      shell = game.pool.shells[heirloom.id]
       <p id="treasure">
         <shell_art.Portrait shell={shell}/>
         "The family heirloom is the {shell.title()}, which has housed {heirloom.crab_count().with_noun("crab", "crabs")}."

@@ -15,7 +15,7 @@ pub view SettingOut() {
     <div class="options">
       <SpareOption id={none} name="No spare"><strong>"No spare"</strong></SpareOption>
       for id in game.ledge {
-        <SpareOption id={id} name={game.family.shells[id].title()}>
+        <SpareOption id={id} name={game.pool.shells[id].title()}>
           <Particulars id={id}/>
         </SpareOption>
       }
@@ -45,7 +45,7 @@ pub view Keeping() {
     <p>
       <strong id="ledge-title">"The ledge "</strong>
       <span id="places" class="muted">
-        "has {game.season.ledge.size} of {ledge_places} places filled. A spare can start a second chain later."
+        "has {game.ledge.size} of {ledge_places} places filled. A spare can start a second chain later."
       </span>
     </p>
     <ul>
@@ -55,8 +55,8 @@ pub view Keeping() {
 }
 
 view Keepsake(id: ShellId) {
-  live title = game.family.shells[id].title()
-  live is_kept = game.season.ledge.has(id)
+  live title = game.pool.shells[id].title()
+  live is_kept = game.ledge.has(id)
 
   <li class="spare" class.kept={@is_kept}>
     <Particulars id={id}/>
@@ -77,14 +77,14 @@ view Keepsake(id: ShellId) {
 }
 
 view Particulars(id: ShellId) {
-  live shell = game.family.shells[id]
+  live shell = game.pool.shells[id]
 
   <shell_art.Portrait shell={@shell}/>
   <span class="particulars">
     <strong>{@shell.title()}</strong>
     <span id="particulars-{id}">
       <small>"{@shell.size} mm · {words.features(@shell.species)}"</small>
-      if game.family.is_too_small_for_anyone(id) { " " <em>"too small for anyone"</em> }
+      if game.pool.is_too_small_for_anyone(id) { " " <em>"too small for anyone"</em> }
     </span>
   </span>
 }

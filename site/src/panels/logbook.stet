@@ -11,8 +11,8 @@ pub Row is fields.Fields
 fn row_for(visit: Int, entry: Entry) -> Row {
   Row {
     visit,
-    find: words.sized(game.family.shells[entry.find]),
-    spare: entry.spare.map(id => words.sized(game.family.shells[id])) else "None",
+    find: words.sized(game.pool.shells[entry.find]),
+    spare: entry.spare.map(id => words.sized(game.pool.shells[id])) else "None",
     moved: entry.score.moved,
     comfy: entry.score.comfy,
     pearls: entry.score.pearls(),

@@ -274,6 +274,11 @@ pub fn Summer.is_keeping_time(self) -> Bool { @is_settled() and not @is_over() }
 // Why the last tide didn't bring the shell that it was asked for.
 pub fn Summer.refusal(self) -> Refusal? { nature.refusal(@morning, @spares, try @refused) }
 
+// The summer with today's choices made, but the find not yet home.
+pub fn Summer.as_planned(self) -> Summer {
+  Summer { ..self, ledge: @spares, log: @log[..@visit - 1] }
+}
+
 // The summer as it was this morning, before any of today's steps.
 pub fn Summer.at_dawn(self) -> Summer {
   Summer {

@@ -285,6 +285,19 @@ test "nothing that's done today changes the summer at dawn, from which the best 
   }
 }
 
+test "the summer as planned is the one from before the find came home, whatever is kept since" (
+  seed: Int,
+  days: [Day; 12],
+  visit: Visit,
+  keeps: [Bool; 4],
+) {
+  set_time_limit(120s)
+  planned = samples.planned_summer(seed, days, visit)
+  var evening = brought_home(planned)
+  samples.sort_out_ledge(edit evening, keeps)
+  expect planned.as_planned() == planned and evening.as_planned() == planned
+}
+
 fn fourth_find(summer: Summer) -> Text { titles(summer, summer.finds[3..]) }
 
 test "the shell that was asked for last is the fourth find, for one tide" {

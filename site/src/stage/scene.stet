@@ -38,7 +38,7 @@ view PlacedShell(pose: ShellPose) {
     data-shell={pose.shell.title()}
     class.on-ledge={game.ledge.has(pose.id)}
     class.set-out={not game.season.is_settled() and game.season.spare_out == pose.id}
-    on.click={if game.family.resident(pose.id) is some(crab) { game.feed(crab) }}
+    on.click={if game.pool.resident(pose.id) is some(crab) { game.feed(crab) }}
     transform={on_sand(pose.spot)}
   >
     <ellipse
