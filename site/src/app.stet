@@ -26,8 +26,8 @@ claim before game.start_over(_) {
 claim never uses Storage.set except [game.start_over, game.play]
 
 live tableau = match (game.outcome, show.cue) {
-  (some(outcome), some(cue)) => choreography.tableau_at(outcome, game.ledge, cue)
-  else => poses.at_rest(game.pool, spares: game.ledge)
+  (some(outcome), some(cue)) => choreography.tableau_at(outcome, game.season.spares, cue)
+  else => poses.at_rest(game.pool, ledge: game.ledge)
 }
 
 view Page() {

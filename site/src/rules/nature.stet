@@ -105,19 +105,19 @@ pub spec fn is_wanted_castoff(pool: Pool, shell: ShellId) -> Bool {
 pub type Refusal = lived_in(Crab) | on_ledge | unwanted
 
 // What keeps the tide from bringing back a shell of the family's, if anything does.
-pub fn refusal(pool: Pool, spares: [ShellId], shell: ShellId) -> Refusal? {
+pub fn refusal(pool: Pool, ledge: [ShellId], shell: ShellId) -> Refusal? {
   // The reason that's given is true, and there is one unless the shell is free and wanted.
   claim match result {
     some(:lived_in(crab)) => pool.home_of(crab) == shell
-    some(:on_ledge) => spares.has(shell)
+    some(:on_ledge) => ledge.has(shell)
     some(:unwanted) => every crab: Crab { not pool.wants(crab, shell) }
     none => not pool.homes.has(shell)
-      and not spares.has(shell)
+      and not ledge.has(shell)
       and any crab: Crab { pool.wants(crab, shell) }
   }
 
   if pool.resident(shell) is some(crab) { return :lived_in(crab) }
-  if spares.has(shell) { return :on_ledge }
+  if ledge.has(shell) { return :on_ledge }
   if Crab.all.any(crab => pool.wants(crab, shell)) { none } else { :unwanted }
 }
 

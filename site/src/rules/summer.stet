@@ -269,7 +269,7 @@ pub proof fn spares_are_free(summer: Summer) {
 pub fn Summer.unkept(self) -> List<ShellId> { @keepable().filter(shell => not @ledge.has(shell)) }
 
 // Shells can be kept or let go once the find is home, if there's a visit still to come.
-pub fn Summer.is_keeping_time(self) -> Bool { @is_settled() and not @is_over() }
+pub fn Summer.is_keeping_time(self) -> Bool { @is_settled() and @is_tide_to_come() }
 
 // Why the last tide didn't bring the shell that it was asked for.
 pub fn Summer.refusal(self) -> Refusal? { nature.refusal(@morning, @spares, try @refused) }
@@ -513,7 +513,7 @@ pub fn Summer.turn_tide(edit self) -> Bool {
     if @refusal() returns reason { reason is not none }
   }
 
-  if not @is_settled() or @is_over() { return false }
+  if not @is_settled() or not @is_tide_to_come() { return false }
   var morning = @pool(), rng = random.stream(@seed, @visit + 1)
   prove every i in 0..morning.stays.size {
     morning.stays[i].visit == if i < @morning.stays.size { @morning.stays[i].visit } else { @visit }

@@ -34,7 +34,7 @@ test "nor does a crab or a spare when there are spares, and each of those ends u
 }
 
 fn expect_no_jumps(outcome: Outcome, spares: [ShellId], ledge: [ShellId]) {
-  var last = poses.at_rest(outcome.before(), spares: spares), seconds = 0.0
+  var last = poses.at_rest(outcome.before(), ledge: spares), seconds = 0.0
   while script.cue_at(seconds, outcome) is some(cue) {
     tableau = tableau_at(outcome, spares, cue)
     expect tableau.crabs.size == 9
@@ -52,7 +52,7 @@ fn expect_no_jumps(outcome: Outcome, spares: [ShellId], ledge: [ShellId]) {
     seconds += 0.02
   }
 
-  for home in poses.at_rest(outcome.after(), spares: ledge).shells {
+  for home in poses.at_rest(outcome.after(), ledge: ledge).shells {
     expect last.shells.any(shell => shell.id == home.id and is_near(shell.spot, home.spot, 1.0))
   }
 }
@@ -142,7 +142,7 @@ test "the show keeps one crab to a shell through two chains, when they're all mu
 test "a spare waits on the ledge until the first rush is over, and both leftovers float away" {
   season = samples.two_chain_plan()
   outcome = season.outcome() else panic("a find was chosen")
-  ledge = poses.at_rest(season.morning, spares: season.spares).shells[..2]
+  ledge = poses.at_rest(season.morning, ledge: season.spares).shells[..2]
   end_of = [script.Act.rushing, :lowering_spare, :dispersing].map(
     act => tableau_at(outcome, season.spares, Cue { act, elapsed: 9.0, length: 9.0 }).shells
   )

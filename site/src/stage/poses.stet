@@ -81,16 +81,16 @@ pub fn shell_pose(pool: Pool, id: ShellId, spot: Spot) -> ShellPose {
 }
 
 // The ledge is at the back of the pool, and even the largest shell has to fit in its place there.
-pub fn ledge_spot(pool: Pool, spares: [ShellId], id: ShellId) -> Spot {
-  place = spares.find(id) else panic("it isn't on the ledge")
+pub fn ledge_spot(pool: Pool, ledge: [ShellId], id: ShellId) -> Spot {
+  place = ledge.find(id) else panic("it isn't on the ledge")
   scale = min(0.65, 0.85 / scale_for(pool.shells[id].size, pool))
   Spot { x: 98.0 + 96.0 * F64(place), y: 111.0, scale }
 }
 
-pub fn at_rest(pool: Pool, spares: [ShellId] = []) -> Tableau {
+pub fn at_rest(pool: Pool, ledge: [ShellId] = []) -> Tableau {
   Tableau {
     crabs: Crab.all.map(crab => crab_pose(pool, crab, pool.home_of(crab), haunt_of(crab))),
-    shells: spares.map(id => shell_pose(pool, id, ledge_spot(pool, spares, id)))
+    shells: ledge.map(id => shell_pose(pool, id, ledge_spot(pool, ledge, id)))
       + Crab.all.map(crab => shell_pose(pool, pool.home_of(crab), haunt_of(crab))),
   }
 }
