@@ -105,6 +105,10 @@ pub fn named(season: Summer, title: Str) -> ShellId {
   season.morning.shells.find_where(shell => shell.title() == title) else panic("there's no {title}")
 }
 
+pub fn titles(season: Summer, shells: [ShellId]) -> Text {
+  shells.map(shell => season.morning.shells[shell].title()).join(", ")
+}
+
 pub const no_such_shell: ShellId = 99
 
 pub fn choosing(take season: Summer, find: Str) -> Summer {

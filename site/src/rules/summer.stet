@@ -1,5 +1,6 @@
 // A whole game. Each visit is planned, then settled by bringing one find home, and then the tide
-// leads to the next. A step that's asked for at the wrong time does nothing.
+// leads to the next. A step that's asked for at the wrong time does nothing. This file has the
+// steps, and its parts in summer/ only read a summer.
 import json { Json }
 import random
 import ./crabs { Crab }
@@ -9,6 +10,8 @@ import ./outcomes { Outcome }
 import ./plans { Best, Plan, Score, snacks_per_visit }
 import ./pool { Pool, ShellId }
 import ./staying { Reason }
+
+part summer/today, summer/saves, summer/advice, summer/requests
 
 pub const visits_per_summer = 12
 pub const ledge_places = 2
@@ -93,35 +96,6 @@ spec fn keeps_the_past(was: Summer, now: Summer) -> Bool {
     and now.morning.shells.starts_with(was.morning.shells)
 }
 
-// Decoding checks the claims on Summer and Pool. This also refuses numbers that no summer reaches,
-// since growing from them could overflow, or use up the shells' names, pearls that don't add up,
-// and a kept shell that today's exchange didn't leave free.
-pub fn from_save(text: Str) -> Summer? {
-  claim if result is some(summer) { has_sound_ledge(summer) }
-
-  saved = try json.try_decode<Summer>(text)
-  if is_plausible(saved) and saved.pearls_add_up() and has_sound_ledge(saved) {
-    saved
-  } else {
-    none
-  }
-}
-
-// The largest crab starts at 38 mm, and gains at most 3 from each visit's snacks and 3 from its
-// tide. There are nine shells to start with, and each visit brings three.
-fn is_plausible(summer: Summer) -> Bool {
-  Crab.all.all(crab => summer.morning.size_of(crab) <= 38 + 6 * (summer.visit - 1))
-    and summer.morning.shells.size == 9 + 3 * summer.visit
-}
-
-// Only today's exchange can be run again, so the earlier scores just have to be possible.
-fn Summer.pearls_add_up(self) -> Bool {
-  if @is_settled() and @outcome().map(plans.score_of) != @log.last()?.score { return false }
-  @log.all(entry => {
-    entry.score.moved <= entry.score.comfy <= 9 and entry.score.pearls() <= entry.best <= 18
-  })
-}
-
 pub fn Summer.new(seed: Int) -> Summer {
   claim is_plausible(result)
   claim result.ledge.is_empty() and has_sound_ledge(result)
@@ -135,166 +109,6 @@ pub fn Summer.is_settled(self) -> Bool { @log.size == @visit }
 pub fn Summer.is_over(self) -> Bool { @log.size == visits_per_summer }
 pub fn Summer.is_tide_to_come(self) -> Bool { @visit < visits_per_summer }
 pub fn Summer.snacks_left(self) -> Int { snacks_per_visit - @snacks.size }
-
-// The chains that the chosen find and spare would start, or did start once the visit is settled.
-pub fn Summer.outcome(self) -> Outcome? {
-  claim result?.first.find == @choice
-  claim if result is some(outcome) {
-    is_as_fed(self, outcome.before())
-      and outcome.spare() == @spare_out
-      and outcome.after().stays
-        == @morning.stays + outcome.moves().map(move => exchange.stay_after(move, @visit))
-  }
-
-  Plan { snacks: @snacks, find: try @choice, spare: @spare_out }.outcome(@morning, @visit)
-}
-
-// Why a crab stays out of that exchange. Returns none if it moves, or if no find is chosen.
-pub fn Summer.reason_to_stay(self, crab: Crab) -> Reason? {
-  outcome = try @outcome()
-  if outcome.has_moved(crab) { none } else { staying.reason(outcome, crab, @snacks_to_move(crab)) }
-}
-
-// The fewest of the snacks that are left that would move the crab. A snack also changes what it
-// thinks of its home, and its place in the line, so the whole exchange has to be run again.
-fn Summer.snacks_to_move(self, crab: Crab) -> Size? {
-  claim if result is some(needed) {
-    1 <= needed <= @snacks_left() and moves_if_fed(self, crab, needed)
-  }
-
-  claim every fewer in 1..(result else @snacks_left() + 1) { not moves_if_fed(self, crab, fewer) }
-
-  for extra in 1..=@snacks_left() {
-    plan = Plan {
-      snacks: copy @snacks + List.filled(extra, crab),
-      find: try @choice,
-      spare: @spare_out,
-    }
-
-    if plan.outcome(@morning, @visit).has_moved(crab) { return extra }
-  }
-
-  none
-}
-
-// Feeding a crab the snacks that its row asks for makes it move, and feeding it fewer doesn't.
-pub proof fn advice_comes_true(summer: Summer, crab: Crab) {
-  claim if not summer.is_settled() and summer.reason_to_stay(crab) returns some(:too_small(asked)) {
-    1 <= asked <= summer.snacks_left()
-      and every given in 1..=asked { moves_if_fed(summer, crab, given) == (given == asked) }
-  }
-
-  // Nor is a crab that the snacks could move ever told that nothing fits.
-  claim if summer.reason_to_stay(crab) returns some(:nothing_fits) {
-    every given in 1..=summer.snacks_left() { not moves_if_fed(summer, crab, given) }
-  }
-}
-
-spec fn moves_if_fed(summer: Summer, crab: Crab, snacks: Size) -> Bool {
-  fed = Summer { ..summer, snacks: summer.snacks + List.filled(snacks, crab) }
-  fed.outcome() is some(outcome) and outcome.has_moved(crab)
-}
-
-pub fn Summer.fed_pool(self) -> Pool {
-  claim is_as_fed(self, result)
-
-  plans.after_snacks(@morning, @snacks)
-}
-
-// The pool is this morning's, apart from a millimeter for each snack.
-spec fn is_as_fed(summer: Summer, pool: Pool) -> Bool {
-  pool.shells == summer.morning.shells
-    and pool.homes == summer.morning.homes
-    and pool.stays == summer.morning.stays
-    and every crab: Crab {
-      pool.size_of(crab)
-        == summer.morning.size_of(crab) + summer.snacks.count(eater => eater == crab)
-    }
-}
-
-pub fn Summer.pool(self) -> Pool {
-  // Nobody moves until the find is home, and then only as its exchange says.
-  claim if not @is_settled() { is_as_fed(self, result) }
-  claim if @is_settled() and @outcome() returns outcome { outcome?.after() == result }
-
-  // Whatever the player has done today, no crab is in a shell that it likes less than this
-  // morning's.
-  claim every crab: Crab {
-    result.home_of(crab) == @morning.home_of(crab)
-      or result.opinion_of_home(crab).hearts > result.opinion(crab, @morning.home_of(crab)).hearts
-  }
-
-  if @is_settled() and @outcome() is some(outcome) { outcome.after() } else { @fed_pool() }
-}
-
-// The shells that may be on the ledge now. Once the find is home, those are the leftovers and the
-// spares that are still empty.
-pub fn Summer.keepable(self) -> List<ShellId> {
-  claim if @is_settled() and @outcome() returns some(outcome) {
-    every shell: ShellId {
-      result.has(shell)
-        == (shell == outcome.first.leftover
-          or shell == outcome.second?.leftover
-          or (@spares.has(shell) and outcome.after().is_vacant(shell)))
-    }
-  }
-
-  // None of them is a crab's home, or a find that's on the beach.
-  claim if @pool() returns pool {
-    every shell in result {
-      pool.is_vacant(shell) and (not @finds.has(shell) or (@is_settled() and @choice == shell))
-    }
-  }
-
-  if @is_settled() and @outcome() is some(outcome) {
-    outcome.leftovers() + @spares.filter(spare => outcome.after().is_vacant(spare))
-  } else {
-    @spares
-  }
-}
-
-// Every summer that's started, read or played has a sound ledge, and this is what that comes to.
-pub proof fn spares_are_free(summer: Summer) {
-  spec ledge = summer.ledge
-  claim ledge.size <= 2 and every i in 0..ledge.size { not ledge[..i].has(ledge[i]) }
-  claim if has_sound_ledge(summer) and summer.pool() returns pool {
-    every spare in ledge {
-      is_home_from_beach = summer.is_settled() and summer.choice == spare
-      not pool.homes.has(spare) and (is_home_from_beach or not summer.finds.has(spare))
-    }
-  }
-}
-
-// What the tide would take if it turned now.
-pub fn Summer.unkept(self) -> List<ShellId> { @keepable().filter(shell => not @ledge.has(shell)) }
-
-// Shells can be kept or let go once the find is home, if there's a visit still to come.
-pub fn Summer.is_keeping_time(self) -> Bool { @is_settled() and @is_tide_to_come() }
-
-// Why the last tide didn't bring the shell that it was asked for.
-pub fn Summer.refusal(self) -> Refusal? { nature.refusal(@morning, @spares, try @refused) }
-
-// The summer with today's choices made, but the find not yet home.
-pub fn Summer.as_planned(self) -> Summer {
-  Summer { ..self, ledge: @spares, log: @log[..@visit - 1] }
-}
-
-// The summer as it was this morning, before any of today's steps.
-pub fn Summer.at_dawn(self) -> Summer {
-  Summer {
-    ..self,
-    snacks: [],
-    choice: none,
-    spare_out: none,
-    ledge: @spares,
-    log: @log[..@visit - 1],
-    request: none,
-  }
-}
-
-pub fn Summer.best(self) -> Best {
-  plans.best(@morning, @finds, @spares) else panic("there's always a find on the beach")
-}
 
 pub type Step =
   | feed(Crab)
@@ -539,28 +353,4 @@ pub fn Summer.turn_tide(edit self) -> Bool {
   }
 
   true
-}
-
-// Two summers that differ only in their request have the same day.
-pub proof fn asking_leaves_today(summer: Summer, other: Summer) {
-  require identical(other, Summer { ..summer, request: other.request })
-  claim if summer.outcome() returns outcome and other.outcome() returns same { same == outcome }
-  claim if summer.pool() returns pool and other.pool() returns same { same == pool }
-  claim if summer.best() returns best and other.best() returns same { same == best }
-  claim identical(other.at_dawn(), summer.at_dawn())
-}
-
-// After the tide, they differ only in the fourth find, and in what's said to have been refused.
-pub proof fn asking_leaves_tomorrow(summer: Summer, other: Summer) {
-  require identical(other, Summer { ..summer, request: other.request })
-  claim if after_tide(summer) returns some(usual) and after_tide(other) returns some(asked) {
-    identical(asked, Summer { ..usual, finds: asked.finds, refused: asked.refused })
-      and asked.finds[..3] == usual.finds[..3]
-  }
-}
-
-// A claim can't make a call that edits its argument, so it calls this.
-fn after_tide(summer: Summer) -> Summer? {
-  var next = summer
-  if next.turn_tide() { next } else { none }
 }
