@@ -24,29 +24,6 @@ pub view Album() {
   </section>
 }
 
-fn whereabouts(id: ShellId) -> Text {
-  if game.pool.resident(id) is some(crab) { return "Home to {crab.title}" }
-  if game.ledge.has(id) { return "On the ledge" }
-
-  // Once one find is home, the others are no longer on offer.
-  if game.shown.finds.has(id) and not game.shown.is_settled() { return "Washed back up" }
-  if game.shown.unkept().has(id) { "Left over" } else { "Out with the tide" }
-}
-
-// As things stand. The tide goes by how they are once it has turned and the crabs have grown.
-fn prospects(id: ShellId) -> Text {
-  if game.pool.resident(id) is some(crab) {
-    return "The tide can't bring it while {crab.title} lives in it."
-  }
-
-  if game.ledge.has(id) { return "The tide can't bring it while it's on the ledge." }
-  if game.pool.is_too_small_for_anyone(id) {
-    return "The tide won't bring it, since it's too small for anyone."
-  }
-
-  "The tide will bring it if somebody wants it then."
-}
-
 view AlbumPage(heirloom: Heirloom) {
   live shell = game.pool.shells[heirloom.id]
 
@@ -61,7 +38,7 @@ view AlbumPage(heirloom: Heirloom) {
     <shell_art.Portrait shell={@shell}/>
     <h3>{@shell.title()}</h3>
     <small>"{@shell.size} mm · {words.features(@shell.species)}"</small>
-    <p class="whereabouts">{whereabouts(heirloom.id)}</p>
+    <p class="whereabouts">{words.whereabouts(game.shown, game.pool, heirloom.id)}</p>
     if game.season.is_tide_to_come() { <Request id={heirloom.id}/> }
     <ol aria-label="Tenants">
       for i, tenancy in heirloom.tenancies key i {
@@ -88,5 +65,7 @@ view Request(id: ShellId) {
   >
     {@label}
   </button>
-  if @is_asked { <small id="prospects">{prospects(id)}</small> }
+  if @is_asked {
+    <small id="prospects">{words.prospects(game.pool, game.ledge, id)}</small>
+  }
 }

@@ -25,7 +25,9 @@ pub view Beach() {
         if @hints_given == 0 {
           "You can carry one shell home."
         } else {
-          <Hint names_snacks={@hints_given > 1}/>
+          <mark id="hint">
+            {words.hint(game.pool, game.ledge, game.best.plan, @hints_given > 1)}
+          </mark>
         }
       </p>
     </header>
@@ -60,22 +62,6 @@ pub view Beach() {
       </div>
     </footer>
   </section>
-}
-
-view Hint(names_snacks: Bool) {
-  live find = game.pool.shells[game.best.plan.find].title()
-  live spare = match game.best.plan.spare {
-    some(id) => " with the {game.pool.shells[id].title()} set out"
-    none => if game.ledge.is_empty() { "" } else { " with no spare" }
-  }
-
-  <mark id="hint">
-    if names_snacks {
-      "Try the {@find}{@spare}, and {words.feeding(game.best.plan.snacks)}."
-    } else {
-      "Try the {@find}{@spare}."
-    }
-  </mark>
 }
 
 view Find(id: ShellId) {

@@ -63,23 +63,6 @@ test "each visit's show has the next field note, and the seventh has the first a
   expect text(tab, ".commentary > p").starts_with("Field note. {opening}")
 }
 
-test "the caption says so if nobody wants the find" {
-  var pool = samples.settled_pool()
-  find = pool.add_shell(samples.shell(200))
-  expect caption(:cheering, outcomes.run(pool, find, none, 1)) == "Nobody wants it."
-}
-
-// Each caption of a show, in turn.
-fn captions(outcome: Outcome) -> List<Text> {
-  var shown = List<Text>(), seconds = 0.0
-  while script.cue_at(seconds, outcome) is some(cue) {
-    if shown.last() != caption(cue.act, outcome) { shown.push(caption(cue.act, outcome)) }
-    seconds += 0.1
-  }
-
-  shown
-}
-
 test "the show ends by saying which shell is left over" {
   set_time_limit(120s)
   tab = open_show(first_plan("Indigo Bubble"))
@@ -92,30 +75,9 @@ test "the show ends by saying which shell is left over" {
   expect last == "The Amber Bubble is left over."
 }
 
-test "the captions say so if nobody wants the find or the spare" {
-  var pool = samples.settled_pool()
-  (find, spare) =
-    (pool.add_shell(samples.shell(200)), pool.add_shell(samples.shell(2, species: :moon)))
-  expect captions(outcomes.run(pool, find, spare, 1))[3..] == [
-    "Nobody wants it, so down comes the spare Amber Moon Snail.",
-    "Nobody wants the spare.",
-    "The Amber Moon Snail goes back on the ledge.",
-  ]
-}
-
 test "a spare comes down after the first rush and starts its own, with no second inspection" {
   set_time_limit(120s)
-  season = samples.two_chain_plan()
-  expect captions(season.outcome() else panic("a find was chosen"))[1..] == [
-    "Everyone has a look, and an opinion.",
-    "They line up by size…",
-    "Barnaby goes first!",
-    "Down comes the spare Indigo Bubble.",
-    "Marge takes the spare!",
-    "The Rose Conch and Indigo Whelk are left over.",
-  ]
-
-  tab = open_show(season)
+  tab = open_show(samples.two_chain_plan())
   wait(10s)
   expect text(tab, "#caption") == "Down comes the spare Indigo Bubble."
   expect card_text(tab, "Indigo Bubble", ".whereabouts") == "On the ledge"

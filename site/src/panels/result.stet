@@ -26,9 +26,7 @@ pub view Result(outcome: Outcome, entry: Entry) {
     </header>
     <Chains outcome={outcome}/>
     <div>
-      <p id="aftermath" role="status">
-        {words.aftermath(outcome, game.season.unkept(), game.season.is_tide_to_come())}
-      </p>
+      <p id="aftermath" role="status">{words.aftermath(game.season, outcome)}</p>
       if words.heritage(outcome) is some(news) { <p id="heritage">{news}</p> }
     </div>
     if game.season.is_keeping_time() {

@@ -37,10 +37,17 @@ pub fn history(pool: Pool, id: ShellId) -> Heirloom {
   Heirloom { id, tenancies }
 }
 
-// A crab that has lived in the shell twice counts once.
-pub fn Heirloom.crab_count(self) -> Size {
-  Crab.all.count(crab => @tenancies.any(tenancy => tenancy.crab == crab))
+// The tenants in order of arrival. A crab that has lived in the shell twice is listed once.
+pub fn Heirloom.crabs(self) -> List<Crab> {
+  var tenants = List<Crab>()
+  for tenancy in @tenancies {
+    if not tenants.has(tenancy.crab) { tenants.push(tenancy.crab) }
+  }
+
+  tenants
 }
+
+pub fn Heirloom.crab_count(self) -> Size { @crabs().size }
 
 // Every shell that has been lived in, starting with the one that has housed the most crabs.
 pub fn album(pool: Pool) -> List<Heirloom> {
