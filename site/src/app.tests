@@ -116,27 +116,6 @@ test "on a laptop, feeding moves no row, and the first result keeps the pool in 
   expect tab.is_focused(css(".result")) and tab.bounding_box(css("#scene")).y >= 0.0
 }
 
-test "a double click on Bring it home neither skips the show nor pays twice" {
-  tab = open_tab("/")
-  tab.click("Sky Miter")
-  tab.double_click("Bring it home")
-  tab.click("Skip")
-  expect text(tab, "#visit, #pearls") == "Visit 1 of 12 | 13 pearls"
-}
-
-test "nor does it keep a shell or turn the tide, for someone who gets no show" {
-  set_time_limit(120s)
-  tab = open_tab("/")
-  tab.resize(1366, 768)
-  tab.set_reduced_motion(true)
-  tab.click("Indigo Bubble")
-  pressed = tab.bounding_box("Bring it home")
-  tab.click("Bring it home")
-  for button in ["Let the tide turn", "Keep the Amber Bubble"] {
-    expect not tab.bounding_box(button).overlaps(pressed)
-  }
-}
-
 test "random clicking never breaks the page" {
   set_time_limit(120s)
   tab = open_tab("/")

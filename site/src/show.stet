@@ -1,6 +1,7 @@
 // The clock of the show that replays an exchange. A visit is settled before its show begins, so
 // cutting the show short can't strand a crab.
-import ./attention
+import ./attention/dead_spot
+import ./attention/place
 import ./game
 import ./stage/script { Cue }
 
@@ -18,7 +19,7 @@ pub live cue: Cue? = if run_clock.running and game.outcome is some(outcome) {
 pub fn start() {
   Window.scroll_into_view("scene")
   if Window.matches_media("(prefers-reduced-motion: reduce)") {
-    attention.deaden("#bring-home")
+    dead_spot.cover(:bring_home)
   } else {
     run_clock()
   }
@@ -43,12 +44,12 @@ action run_clock() {
 // The show has run to its end, or another tab has played. The player may be elsewhere by now.
 pub fn finish() {
   if not run_clock.running { return }
-  attention.respect()
+  place.keep_if_elsewhere()
   skip_to_result()
 }
 
 pub fn skip_to_result() {
-  attention.deaden("#skip")
+  dead_spot.cover(:skip)
   run_clock.stop()
 }
 

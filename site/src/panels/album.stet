@@ -29,6 +29,7 @@ view AlbumPage(heirloom: Heirloom) {
 
   <article
     id="heirloom-{heirloom.id}"
+    data-landmark=""
     class="panel"
     class.vacant={game.pool.is_vacant(heirloom.id)}
   >

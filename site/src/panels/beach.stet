@@ -1,6 +1,7 @@
 // Choosing today's find, and a spare to go with it.
 import icons { Icon }
 import ../art/shell_art
+import ../attention/dead_spot
 import ../game
 import ../rules/outcomes { Outcome }
 import ../rules/plans
@@ -49,7 +50,7 @@ pub view Beach() {
       </div>
       <div class="choices">
         <button
-          id="bring-home"
+          id={dead_spot.Button.bring_home.id}
           class="primary"
           disabled={game.outcome is none}
           on.click={game.bring_home()}

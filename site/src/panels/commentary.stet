@@ -1,4 +1,5 @@
 // The words that go with the show.
+import ../attention/dead_spot
 import ../game
 import ../rules/outcomes { Outcome }
 import ../show
@@ -26,9 +27,12 @@ pub view Commentary(outcome: Outcome, cue: Cue) {
   }
 
   <section class="panel commentary" aria-label="The exchange">
-    <header>
+    // The rest of this panel can be as tall as the family, so it doesn't count as the show.
+    <header data-show="">
       <h2 id="caption" aria-live="polite">{words.caption(cue.act, outcome)}</h2>
-      <button id="skip" autofocus on.click={show.skip_to_result()}>"Skip"</button>
+      <button id={dead_spot.Button.skip.id} autofocus on.click={show.skip_to_result()}>
+        "Skip"
+      </button>
     </header>
     <Chains outcome={outcome} landed={@landed}/>
     <p><strong>"Field note. "</strong>{field_notes[(game.season.visit - 1) % field_notes.size]}</p>

@@ -45,7 +45,7 @@ view SnackTin(left: Int) {
 
 view Member(crab: Crab) {
   // The row takes the focus when its Undo button goes.
-  <li id="member-{crab.name}" tabindex="-1">
+  <li id="member-{crab.name}" tabindex="-1" data-landmark="">
     <span class="face">
       <crab_art.Portrait crab={crab} fit={game.pool.opinion_of_home(crab).fit}/>
     </span>

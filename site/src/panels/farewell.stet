@@ -1,6 +1,6 @@
 // The summing-up after the last visit.
 import ../art/shell_art
-import ../attention
+import ../attention/place
 import ../game
 import ../rules/heirlooms
 import ../rules/ranks
@@ -10,7 +10,7 @@ pub view Farewell() {
   <section class="panel farewell" aria-labelledby="rank">
     <div>
       <p>"Summer is over. The crabs name you"</p>
-      <h2 id="rank" tabindex="-1" autofocus={not attention.is_elsewhere}>
+      <h2 id="rank" tabindex="-1" autofocus={not place.is_elsewhere}>
         {ranks.rank_for(game.pearls).title}
       </h2>
       if ranks.shortfall(game.pearls) is some(short) {

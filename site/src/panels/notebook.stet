@@ -15,6 +15,7 @@ pub view Notebook() {
     <tabs.Tabs
       id="chapters"
       aria-label="Notebook"
+      data-landmark=""
       items={Chapter.all}
       selected={@chapter}
       on.select={@chapter = value}

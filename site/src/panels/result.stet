@@ -1,6 +1,6 @@
 // What came of today's find.
-import page { Rect }
-import ../attention
+import ../attention/dead_spot { DeadSpot }
+import ../attention/place
 import ../game
 import ../rules/outcomes { Outcome }
 import ../rules/summer { Entry }
@@ -13,7 +13,7 @@ pub view Result(outcome: Outcome, entry: Entry) {
   <section
     class="panel result"
     tabindex="-1"
-    autofocus={not attention.is_elsewhere and not game.season.is_over()}
+    autofocus={not place.is_elsewhere and not game.season.is_over()}
     aria-labelledby="result-title"
     aria-describedby="earned aftermath"
   >
@@ -41,21 +41,6 @@ pub view Result(outcome: Outcome, entry: Entry) {
         </button>
       </footer>
     }
-    if attention.dead_spot is some(spot) { <Cover spot={spot}/> }
+    <DeadSpot/>
   </section>
-}
-
-// This takes presses in place of whatever is under it, and leaves the focus alone. Without a
-// tabindex, a phone would take a tap near its edge to be for the nearest button.
-view Cover(spot: Rect) {
-  <div
-    class="cover"
-    role="presentation"
-    tabindex="-1"
-    style.left="{spot.x}px"
-    style.top="{spot.y}px"
-    style.width="{spot.width}px"
-    style.height="{spot.height}px"
-    on.mousedown={event.prevent_default()}
-  ></div>
 }

@@ -9,6 +9,8 @@ import ./poses { CrabPose, Remark, ShellPose, Spot, Tableau }
 pub view Scene(tableau: Tableau) {
   <svg
     id="scene"
+    data-show=""
+    data-landmark=""
     class="scene"
     class.hungry={not game.season.is_settled()}
     viewBox="0 0 {scenery.width} {scenery.height}"

@@ -1,8 +1,9 @@
-// Where the player is when the result opens. It mustn't pull them from anywhere else, or take a
-// press that was meant for the button before it.
+// Leaves a player where they are, if they have gone elsewhere by the time that a show ends.
+//
+// The panels mark their parts for this. `data-show` is on what counts as the show, and
+// `data-landmark` is on whatever else the player may be looking at, as well as on the pool.
 import browser
-import page { Rect }
-import ./game
+import ../game
 
 // While this is true, neither the result nor the rank takes the focus.
 pub var is_elsewhere = false
@@ -14,9 +15,9 @@ task forget_last_show {
 }
 
 // Call this when a show ends without being skipped, before the page is drawn again.
-pub fn respect() {
+pub fn keep_if_elsewhere() {
   focused = focus_outside_show()
-  is_show_in_sight = document.query_selector_all("#scene, .commentary > header").any(is_in_sight)
+  is_show_in_sight = document.query_selector_all("[data-show]").any(is_in_sight)
   @is_elsewhere = focused is not none or not is_show_in_sight
   if @is_elsewhere { hold_still(landmarks(focused)) }
 }
@@ -24,7 +25,7 @@ pub fn respect() {
 // The body has the focus when nothing else does, as after a tap on the pool.
 fn focus_outside_show() -> Element? {
   focused = try document.active_element
-  if focused.matches("body, .commentary *") { none } else { focused }
+  if focused.matches("body, [data-show] *") { none } else { focused }
 }
 
 fn is_in_sight(element: Element) -> Bool {
@@ -39,7 +40,7 @@ fn landmarks(focused: Element?) -> List<Element> {
     return [control]
   }
 
-  parts = document.query_selector_all("#scene, .family li, #chapters, .album article")
+  parts = document.query_selector_all("[data-landmark]")
   nearest = parts.map(distance_from_middle).min()
   parts.filter(part => distance_from_middle(part) == nearest)
 }
@@ -58,17 +59,4 @@ action hold_still(elements: List<Element>) {
   await next_draw()
   shifts = tops.map(((element, top)) => element.get_bounding_client_rect().top - top)
   if shifts.min_by(shift => shift.abs()) is some(shift) { window.scroll_by(0, shift) }
-}
-
-// The part of the window where clicks and taps do nothing for now.
-pub var dead_spot: Rect? = none
-
-// Call this while the button that the result is about to replace is still drawn.
-pub action deaden(button: Text) {
-  restart if running
-
-  @dead_spot = page.rect(button)
-  await next_draw()
-  await sleep(1s)
-  @dead_spot = none
 }

@@ -2,10 +2,10 @@
 import json
 import random
 import test_tabs { BrowserTab, css, wait }
-import ./helpers { Screen, card, card_text, open_show, text, watch_show }
-import ./rules/crabs { Crab }
-import ./rules/samples { first_finds, third_plan }
-import ./rules/summer { Visit }
+import ../helpers { Screen, card, card_text, open_show, text, watch_show }
+import ../rules/crabs { Crab }
+import ../rules/samples { first_finds, third_plan }
+import ../rules/summer { Visit }
 
 with test_tabs
 
