@@ -1,7 +1,7 @@
 import widgets/dialog
 import widgets/toasts
-import widgets/tooltips
 import ./art/shell_art
+import ./attention/tips { Tips }
 import ./game
 import ./panels/beach { Beach }
 import ./panels/commentary { Commentary }
@@ -10,7 +10,6 @@ import ./panels/farewell { Farewell }
 import ./panels/masthead { Masthead }
 import ./panels/notebook { Notebook }
 import ./panels/result { Result }
-import ./panels/tips { TappedTip }
 import ./show
 import ./stage/choreography
 import ./stage/poses
@@ -48,8 +47,7 @@ view Page() {
     <Notebook key={starting_over.replays}/>
     <dialog.ConfirmDialog/>
     <toasts.ToastList/>
-    <tooltips.Tooltips/>
-    <TappedTip/>
+    <Tips/>
   </main>
 }
 

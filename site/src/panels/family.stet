@@ -2,6 +2,7 @@
 import icons { Icon }
 import ../art/crab_art
 import ../art/shell_art
+import ../attention/tips { TipStop }
 import ../game
 import ../rules/crabs { Crab, Feature }
 import ../rules/plans { snacks_per_visit }
@@ -79,28 +80,12 @@ view Likes(crab: Crab) {
   </p>
 }
 
-fn has_keyboard_focus() -> Bool { not Window.find(":focus-visible", "").is_empty() }
-
 view Home(crab: Crab, id: ShellId) {
   live shell = game.pool.shells[id]
   live opinion = game.pool.opinion(crab, id)
   live tip = "{@shell.title()}: {words.reasoning(crab, @shell, @opinion)}"
 
-  // Tab may scroll the page to get here, and a scroll hides any tooltip. The browser reports it in
-  // the next frame, so the tip is held back until that's over.
-  action hold_tip() {
-    restart if running
-
-    for _ in 0..2 { _ = await Window.next_frame() }
-  }
-
-  <div
-    class="home"
-    tabindex="0"
-    class.cramped={not @opinion.fit.is_comfy}
-    data-tip={if hold_tip.running { none } else { @tip }}
-    on.focus={if has_keyboard_focus() { hold_tip() }}
-  >
+  <TipStop class="home" class.cramped={not @opinion.fit.is_comfy} tip={@tip}>
     <shell_art.Portrait shell={@shell}/>
     <span>
       <span>
@@ -109,7 +94,7 @@ view Home(crab: Crab, id: ShellId) {
       " "
       <small>"{@shell.size} mm "<span class="species">{@shell.species.title}</span></small>
     </span>
-  </div>
+  </TipStop>
 }
 
 view Feeder(crab: Crab) {

@@ -1,12 +1,42 @@
-// Tooltips for a touch screen. Stet's own answer only to the mouse and the keyboard.
+// The tooltip of any element that has a `data-tip`. Stet's own answer to the mouse and the
+// keyboard. This file adds a touch screen, and keeps Tab's from being scrolled away.
 import browser
 import page
 import widgets/floating
+import widgets/tooltips
+
+// Draw this once, anywhere in the page.
+pub view Tips() {
+  <tooltips.Tooltips/>
+  <TappedTip/>
+}
+
+// An element that Tab stops at, to show its tooltip.
+pub view TipStop(tip: Str, children: view(), ...div) {
+  // Tab may scroll the page to get here, and a scroll hides any tooltip. The browser reports it in
+  // the next frame, so the tip is held back until that's over.
+  action hold_tip() {
+    restart if running
+
+    for _ in 0..2 { _ = await Window.next_frame() }
+  }
+
+  <div
+    tabindex="0"
+    data-tip={if hold_tip.running { none } else { tip }}
+    on.focus={if has_keyboard_focus() { hold_tip() }}
+    ...
+  >
+    children()
+  </div>
+}
+
+fn has_keyboard_focus() -> Bool { not Window.find(":focus-visible", "").is_empty() }
 
 var shown: Text? = none
 
-// Shows the `data-tip` of whatever was last tapped. Draw it once, anywhere in the page.
-pub view TappedTip() {
+// Shows the `data-tip` of whatever was last tapped.
+view TappedTip() {
   task listen {
     // A swipe has no pointerup, so scrolling leaves the tip up.
     document.on_pointerup(event => {
@@ -37,6 +67,8 @@ fn touched(event: Event, selector: Str) -> Element? {
   target.closest(selector)
 }
 
+// The popup finds its anchor by a selector, and homes and moves have no ids. So the element that
+// was tapped, and no other, is marked with `data-tapped`.
 fn show(element: Element?) {
   for earlier in document.query_selector_all("[data-tapped]") {
     earlier.remove_attribute("data-tapped")
