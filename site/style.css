@@ -10,6 +10,8 @@
   --paper: #fbf4e4;
   --panel: #fffdf7;
   --rule: #e6dac0;
+  --sand: #f7ebcf;
+  --wet-sand: #d9c391;
   --ink: #1d3b44;
   --faded: #5c6c6d;
   --sea: #0f6f80;

@@ -3,28 +3,19 @@
 .finds { display: grid; grid-template-columns: repeat(auto-fit, minmax(9.5rem, 1fr)); gap: 0.6rem; }
 
 .find {
-  position: relative;
   display: grid;
   grid-template-columns: auto auto;
   align-items: center;
   justify-content: center;
   gap: 0 0.4rem;
   padding: 0.45rem 0.4rem 0.35rem;
-  border: 2px solid transparent;
-  border-radius: var(--radius);
-  background: #f7ebcf;
-  font-weight: 400;
   font-size: 0.875rem;
   line-height: 1.3;
   --portrait: 4rem;
 }
 
-.find:hover { border-color: #d9c391; }
-.find:has(:checked) { border-color: var(--sea); background: var(--shallows); }
-.find:has(:focus-visible) { outline: 2px solid var(--sea); outline-offset: 2px; }
-.find input { position: absolute; inset: 0; width: 100%; height: 100%; margin: 0; opacity: 0; cursor: pointer; }
 .find > span { display: grid; }
-.chosen { position: absolute; inset: 0.3rem auto auto 0.3rem; color: var(--sea); font-size: 1.1rem; pointer-events: none; }
+.find > :global(.tick) { inset: 0.3rem auto auto 0.3rem; display: grid; font-size: 1.1rem; }
 
 /* The look would put everything in a radio button's label in its second column. */
 .find > :global(*) { grid-area: auto; }

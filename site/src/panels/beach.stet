@@ -1,5 +1,4 @@
 // Choosing today's find, and a spare to go with it.
-import icons { Icon }
 import ../art/shell_art
 import ../attention/dead_spot
 import ../game
@@ -8,6 +7,7 @@ import ../rules/plans
 import ../rules/pool { ShellId }
 import ../words
 import ./chain { Chains }
+import ./choice_card { ChoiceCard }
 import ./ledge { SettingOut }
 
 pub view Beach() {
@@ -68,17 +68,14 @@ pub view Beach() {
 view Find(id: ShellId) {
   live shell = game.pool.shells[id]
 
-  <label class="find">
-    <input
-      type="radio"
-      name="find"
-      aria-label={@shell.title()}
-      aria-describedby="size-{id} features-{id}"
-      checked={game.season.choice == id}
-      on.change={game.choose(id)}
-    />
-    // A high-contrast theme takes away the colors that show the choice.
-    if game.season.choice == id { <span class="chosen"><Icon name={icons.check}/></span> }
+  <ChoiceCard
+    class="find"
+    group="find"
+    name={@shell.title()}
+    described_by="size-{id} features-{id}"
+    is_chosen={game.season.choice == id}
+    on.choose={game.choose(id)}
+  >
     <shell_art.Portrait shell={@shell}/>
     <span>
       <strong>{@shell.title()}</strong>
@@ -86,7 +83,7 @@ view Find(id: ShellId) {
     </span>
     <small id="features-{id}">{words.features(@shell.species)}</small>
     if not game.pool.tenants(id).is_empty() { <em>"Washed back up"</em> }
-  </label>
+  </ChoiceCard>
 }
 
 view Forecast(outcome: Outcome) {

@@ -19,10 +19,10 @@ test "the forecast shows the chain, and why each of the others stays" {
 // A high-contrast theme takes away the page's backgrounds, and gives every border one color.
 test "whichever find is chosen, it alone has a mark that isn't just a color" {
   tab = open_tab("/")
-  expect tab.count(css(".chosen")) == 0
+  expect tab.count(css(".tick")) == 0
   for find in ["Indigo Conch", "Sky Miter", "Indigo Bubble"] {
     tab.click(find)
-    expect text(tab, ".find:has(.chosen svg) strong") == find and tab.is_visible(css(".chosen"))
+    expect text(tab, ".find:has(.tick svg) strong") == find and tab.is_visible(css(".tick"))
   }
 }
 

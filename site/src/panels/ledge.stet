@@ -1,10 +1,10 @@
 // Choosing which spare to set out, and which shells stay on the ledge.
-import icons { Icon }
 import ../art/shell_art
 import ../game
 import ../rules/pool { ShellId }
 import ../rules/summer { ledge_places }
 import ../words
+import ./choice_card { ChoiceCard }
 
 pub view SettingOut() {
   <div class="setting-out" role="radiogroup" aria-labelledby="spares-title">
@@ -24,20 +24,16 @@ pub view SettingOut() {
 }
 
 view SpareOption(id: ShellId?, name: Str, children: view()) {
-  live is_chosen = game.season.spare_out == id
-
-  <label class="spare">
-    <input
-      type="radio"
-      name="spare"
-      aria-label={name}
-      aria-describedby={if id is some(shell) { "particulars-{shell}" } else { none }}
-      checked={@is_chosen}
-      on.change={game.set_out(id)}
-    />
-    if @is_chosen { <span class="tick"><Icon name={icons.check}/></span> }
+  <ChoiceCard
+    class="spare"
+    group="spare"
+    name={name}
+    described_by={if id is some(shell) { "particulars-{shell}" } else { none }}
+    is_chosen={game.season.spare_out == id}
+    on.choose={game.set_out(id)}
+  >
     children()
-  </label>
+  </ChoiceCard>
 }
 
 pub view Keeping() {
