@@ -51,5 +51,5 @@ tr { --row-background: var(--panel); }
 /* The forecast's bar has the foot of a narrow window, so the focus and the toasts keep above it. */
 @media (width < 64rem) {
   html:has(#tally) { scroll-padding-bottom: calc(var(--tally-height) + 0.5rem); }
-  html:has(#tally) .toasts { --toasts-inset: auto 1rem calc(var(--tally-height) + 0.5rem) auto; }
+  .toasts.above-tally { --toasts-inset: auto 1rem calc(var(--tally-height) + 0.5rem) auto; }
 }

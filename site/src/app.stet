@@ -46,7 +46,7 @@ view Page() {
     </div>
     <Notebook key={starting_over.replays}/>
     <dialog.ConfirmDialog/>
-    <toasts.ToastList/>
+    <toasts.ToastList class.above-tally={family.has_tally}/>
     <Tips/>
   </main>
 }

@@ -1,6 +1,6 @@
 .family { display: flex; flex-direction: column; padding-bottom: 0.3rem; }
 /* A snack can change the height of a forecast that has two chains, and the rows mustn't follow. */
-.compact { align-self: start; }
+.unstretched { align-self: start; }
 .advice { margin-block: 0.1rem 0.5rem; color: var(--faded); font-size: 0.82rem; line-height: 1.35; }
 #snacks { display: flex; align-items: center; align-self: center; gap: 0.2rem; margin-inline-start: auto; color: var(--ink); font-weight: 600; }
 .snack { display: flex; color: #e2603c; font-size: 1.1rem; }

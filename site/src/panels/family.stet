@@ -9,10 +9,14 @@ import ../rules/plans { snacks_per_visit }
 import ../rules/pool { ShellId }
 import ../words
 
+// On a narrow screen, the forecast on the beach is out of sight while the crabs are being fed. So a
+// bar at the window's foot repeats it.
+pub live has_tally = not game.season.is_settled() and game.outcome is not none
+
 pub view Family() {
   <section
     class="panel family"
-    class.compact={not game.season.spares.is_empty()}
+    class.unstretched={not game.season.spares.is_empty()}
     aria-labelledby="family-title"
   >
     <header>
@@ -26,8 +30,7 @@ pub view Family() {
     <ol>
       for crab in game.season.morning.line_up() { <Member crab={crab}/> }
     </ol>
-    // On a narrow screen, the forecast on the beach is out of sight while the crabs are being fed.
-    if not game.season.is_settled() and game.outcome is some(outcome) {
+    if @has_tally and game.outcome is some(outcome) {
       <p id="tally">
         "Forecast: {plans.score_of(outcome).pearls()} of {game.best.pearls} possible pearls"
       </p>
