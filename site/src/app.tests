@@ -11,6 +11,19 @@ test "the pool shows nine crabs in nine shells, and the six cramped ones sweat" 
     == ["Duchess", "Barnaby", "Marge", "Juno", "Wren", "Pip"]
 }
 
+test "the first visit goes as README.md tells it" {
+  tab = open_tab("/")
+  tab.click("Indigo Bubble")
+  expect text(tab, "#sum") == "8 would move + 9 with room = 17 pearls"
+  expect text(tab, ".family li:has(.staying) .who strong") == "Fitz"
+  tab.click(each("Feed Fitz", css("[data-crab=Fitz] .name")))
+  expect text(tab, "#sum") == "9 would move + 9 with room = 18 pearls"
+  for step in ["Bring it home", "Skip"] { tab.click(step) }
+  expect text(tab, "#result-title") == "All nine moved house!"
+  tab.click("Let the tide turn")
+  expect text(tab, "#visit") == "Visit 2 of 12"
+}
+
 test "nothing can come home until a find is chosen" {
   tab = open_tab("/")
   expect text(tab, ".find strong") == "Indigo Bubble | Indigo Conch | Sky Miter"
