@@ -1,5 +1,5 @@
-// The tooltip of any element that has a `data-tip`. Stet's own answer to the mouse and the
-// keyboard. This file adds a touch screen, and keeps Tab's from being scrolled away.
+// Any element with a `data-tip` has a tooltip. Stet's widget shows it for the mouse and the
+// keyboard. This file shows it for a tap too, and keeps it from being lost when Tab scrolls.
 import browser
 import page
 import widgets/floating

@@ -1,5 +1,4 @@
 // The pools, summers and saves that the tests start from.
-import arrays
 import ./crabs { Crab }
 import ./pool { Pool, ShellId }
 import ./shells { Shell, Species }
@@ -54,11 +53,12 @@ pub data Day {
 pub const plain_day = Day { snacks: [none; 3], pick: 0 }
 
 // The glutton gets any snacks that the day leaves, since drawn days seldom all use all three.
-pub fn topped_up(day: Day, glutton: Crab?) -> Day {
-  Day {
-    ..day,
-    snacks: arrays.map(day.snacks, snack => if snack is none { glutton } else { snack }),
+pub fn topped_up(take day: Day, glutton: Crab?) -> Day {
+  for edit snack in day.snacks {
+    if snack is none { snack = glutton }
   }
+
+  day
 }
 
 pub fn sort_out_ledge(edit season: Summer, keeps: [Bool; 4]) {
